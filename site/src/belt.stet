@@ -1,0 +1,72 @@
+// All of the specks that the field holds, and an account of their energy.
+import ./air { Height }
+import ./pace
+import ./speck { Flash, Speck }
+
+pub const capacity = 1200
+
+// Units of light, by color.
+pub data Tally { red: Int = 0, green: Int = 0, violet: Int = 0 }
+
+// `received` is all the energy that specks have ever brought, and `light` is all that they've
+// given.
+pub type Belt {
+  pub readonly specks: List<Speck> = [],
+  pub readonly received: Int = 0,
+  pub readonly light: Tally = Tally {},
+}
+  // Every unit that came in is either still in a speck or has become light.
+  claim @received == @specks.sum(energy_of) + @light.red + @light.green + @light.violet
+  claim @specks.size <= capacity
+
+fn energy_of(speck: Speck) -> Int { speck.energy }
+
+pub fn Belt.new() -> Belt { Belt {} }
+
+pub fn Belt.energy(self) -> Int { @specks.sum(energy_of) }
+
+// A full belt turns the speck away.
+pub fn Belt.add(edit self, speck: Speck) {
+  claim if old @specks.size < capacity {
+    @specks == old @specks + [speck]
+  } else {
+    identical(self, old self)
+  }
+
+  claim @light == old @light
+
+  if @specks.size == capacity { return }
+  @specks.push(speck)
+  @received += speck.energy
+}
+
+pub fn Belt.tip(edit self, index: Size, drop: Height) {
+  require index < @specks.size
+  claim @received == old @received and @light == old @light
+
+  @specks[index].tip(drop)
+}
+
+// Moves each speck by one step, drops those that are spent, and returns the light that they gave.
+pub fn Belt.step(edit self) -> List<Flash> {
+  claim @received == old @received
+  claim result.size == old @energy() - @energy()
+  claim if (old @specks).all(speck => speck.is_trapped()) { result.is_empty() }
+  claim @light.red == old @light.red + result.count(flash => flash.color == :red)
+  claim @light.green == old @light.green + result.count(flash => flash.color == :green)
+
+  var flashes = List<Flash>()
+  for index in 0..@specks.size {
+    stride = pace.stride(@specks[index])
+    flash = @specks[index].fly(stride) else continue
+    flashes.push(flash)
+    match flash.color {
+      :red => @light.red += 1
+      :green => @light.green += 1
+      :violet => @light.violet += 1
+    }
+  }
+
+  @specks.retain(speck => speck.energy > 0)
+  flashes
+}
