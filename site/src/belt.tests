@@ -27,7 +27,9 @@ test "a speck that reaches the air's first collision is spent in the end, and ne
   var belt = Belt()
   belt.add(trapped_speck(each(1, 5, 32)))
   belt.tip(0, each(86, 150, 300, 900) * km)
-  _ = run_for(edit belt, 120)
+
+  // The shallowest dip costs one unit a bounce, so it can take 32 bounces of about five seconds.
+  _ = run_for(edit belt, 170)
   expect belt.specks.is_empty()
 }
 

@@ -5,7 +5,7 @@ import ./speck { Speck, Stride, longest_stride }
 pub const steps_per_second = 60
 
 // The speck's speed over the equator, in meters a second.
-pub fn top_speed(speck: Speck) -> F64 { F64(speck.energy).sqrt() * F64(210 * km) + F64(170 * km) }
+pub fn top_speed(speck: Speck) -> F64 { F64(speck.energy).sqrt() * F64(90 * km) + F64(130 * km) }
 
 // A speck slows down evenly as the field tightens, as a ball does that rolls up a slope. This is
 // how much speed it loses in a second.

@@ -1,0 +1,38 @@
+// What's behind everything else: the stars, the unlit air, and the sun's glare from below.
+import shading { Rgb, Vec2, exp, floor, noise, random, rgb, sin, smoothstep, vec2 }
+import ./globe { Polar }
+import ./stage { Stage }
+
+pub fn color_at(at: Vec2, stage: Stage) -> Rgb {
+  place = Polar.of(at)
+  height = max(place.radius - 1, 0) / globe.air_depth(place.bearing)
+  starlight = (stars(at, 5, stage) + stars(at, 17, stage) * 0.2) * smoothstep(0, 0.6, height)
+  glare = rgb(1.6, 0.5, 0.2) * exp(-((at - vec2(0, 2)) * vec2(0.6, 1)).length() * 4)
+  nebula(at) + starlight + glare + air_color(height, at.y / max(place.radius, 1))
+}
+
+fn nebula(at: Vec2) -> Rgb {
+  clouds = noise(at * 0.6 + 7) * 0.6 + noise(at * 1.7) * 0.4
+  rgb(0.0015, 0.002, 0.007) + rgb(0.006, 0.004, 0.018) * clouds.powi(3)
+}
+
+// One star in each cell of a grid, though most are too faint to see.
+fn stars(at: Vec2, cells_per_unit: F32, stage: Stage) -> Rgb {
+  cell = (at * cells_per_unit).map(floor)
+  seed = (cell.x * 4 + cell.y * 2804 + cells_per_unit).to_int_clamped(-4_000_000, 4_000_000)
+  center = (cell + vec2(random(seed), random(seed + 1)) * 0.7 + 0.15) / cells_per_unit
+  distance = (at - center).length() / max(stage.pixel * 0.8, 0.003)
+  twinkle = 0.8 + 0.2 * sin(stage.time * 2 + center.x * 90)
+  tint = rgb(0.6, 0.75, 1).mix(rgb(1, 0.8, 0.6), random(seed + 2))
+  tint * (random(seed + 3).powi(12) * twinkle * exp(-distance * distance))
+}
+
+// The height runs from 0 on the ground to 1 at the top of the air, where there's a faint rim to
+// show what a speck has to cross. `southness` runs from -1 to 1.
+fn air_color(height: F32, southness: F32) -> Rgb {
+  night = rgb(0.008, 0.022, 0.07)
+  dusk = night.mix(rgb(0.4, 0.12, 0.12), smoothstep(-0.1, 0.6, southness))
+  color = dusk.mix(rgb(0.2, 0.45, 0.9), smoothstep(0.5, 0.85, southness))
+  rim = rgb(0.002, 0.005, 0.013) * smoothstep(0.7, 1, height)
+  (color * exp(-height * 3.2) + rim) * smoothstep(1.02, 0.98, height)
+}

@@ -1,0 +1,32 @@
+// The sun, which keeps the field supplied with specks.
+import random { Rng }
+import ./air { km }
+import ./belt { Belt, capacity }
+import ./lines
+import ./pace
+import ./speck { Pole, Route, Speck, line_count, most_energy, slow_energy }
+
+// A speck that the field has just caught. It always turns back above the air.
+pub fn new_speck(edit rng: Rng) -> Speck {
+  claim result.is_trapped()
+
+  // The outer lines are longer, so they get more of the specks.
+  line = max(rng.below(line_count), rng.below(line_count) - 4)
+  summit = lines.summit(line)
+  turn = min(air.top + 4 * km + rng.below(1 + rng.below(1 + (summit - air.top) / 2)), summit)
+  energy = if rng.chance(0.5) { rng.between(2, slow_energy) } else { rng.between(14, most_energy) }
+  pole: Pole = if rng.chance(0.5) { :north } else { :south }
+  Speck(rng.below(1_000_000), Route { line, summit, turn }, pole, energy)
+}
+
+// Each speck has already flown for a while, so that they don't all start over the equator.
+pub fn full_belt(edit rng: Rng) -> Belt {
+  var full = Belt()
+  for _ in 0..capacity {
+    var speck = new_speck(edit rng)
+    for _ in 0..rng.below(600) { _ = speck.fly(pace.stride(speck)) }
+    full.add(speck)
+  }
+
+  full
+}
