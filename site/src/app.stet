@@ -2,14 +2,25 @@
 import browser
 import gpu
 import graphics
+import shading { Vec2, vec2 }
 import ./pace { steps_per_second }
 import ./picture
+import ./stage { camera_for }
 import ./world { World }
 
 const step_seconds = 1.0 / F64(steps_per_second)
 
 var screen: HTMLCanvasElement? = none
 var has_gpu: Bool? = none
+
+// The world keeps nothing on the GPU, so it outlasts the loss of one.
+var world = World(1)
+
+fn place_of(event: PointerEvent) -> Vec2 {
+  size = vec2(F32(max(event.width, 1.0)), F32(max(event.height, 1.0)))
+  camera = camera_for(size.x / size.y)
+  camera.top_left + vec2(F32(event.x), F32(event.y)) / size * camera.size
+}
 
 // A browser may take its GPU away, as after a long sleep, and then have none for a while.
 task find_gpu {
@@ -27,7 +38,6 @@ task find_gpu {
 task play {
   run while @has_gpu == true and @screen is some(canvas)
 
-  var world = World.new(1)
   var last_frame = await Window.next_frame(), unspent = step_seconds / 4.0
   loop {
     now = await Window.next_frame()
@@ -36,12 +46,12 @@ task play {
     unspent = min(unspent + (now - last_frame) / 1000.0, 6.25 * step_seconds)
     last_frame = now
     while unspent >= step_seconds {
-      world.step()
+      @world.step()
       unspent -= step_seconds
     }
 
     graphics.resize_to_display(canvas)
-    picture.draw(world, canvas)
+    picture.draw(@world, canvas)
   }
 }
 
@@ -51,6 +61,10 @@ view Page() {
       role="img"
       aria-label="Charged specks spiral from pole to pole in a small planet's magnetic field."
       on.mount={@screen = element}
+      on.pointerdown={@world.press(place_of(event))}
+      on.pointermove={@world.drag_to(place_of(event))}
+      on.pointerup={@world.release()}
+      on.pointercancel={@world.release()}
     ></canvas>
     if @has_gpu == false { <p>"This page needs WebGPU."</p> }
   </main>

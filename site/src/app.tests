@@ -57,3 +57,33 @@ test "the field's lines are drawn on both sides of the planet" {
 test "a browser with no GPU is told what it needs" {
   expect open_tab("/").is_visible("This page needs WebGPU.")
 }
+
+fn point_at(tab: BrowserTab, at: Vec2) {
+  (x, y) = on_screen(at)
+  tab.point_at(css("canvas"), x, y)
+}
+
+fn drag(tab: BrowserTab, from: Vec2, to: Vec2) {
+  point_at(tab, from)
+  tab.pointer_down()
+  point_at(tab, to)
+}
+
+// The mean color of several points in a row, since any one may fall on a star or between two rays.
+fn seen_along(tab: BrowserTab, from: Vec2, to: Vec2) -> Seen {
+  row = List.filled_by(12, k => seen_at(tab, from.mix(to, F32(k) / 11)))
+  Seen {
+    red: row.sum(seen => seen.red) / 12,
+    green: row.sum(seen => seen.green) / 12,
+    blue: row.sum(seen => seen.blue) / 12,
+  }
+}
+
+test "a drag draws the lines away from where they were, on that side alone" {
+  tab = open_world()
+  drag(tab, vec2(3.2, -1), vec2(1.8, -0.6))
+  pass_time(tab, 3s)
+  look(tab)
+  emptied = seen_along(tab, vec2(2.9, -1), vec2(3.3, -1))
+  expect seen_along(tab, vec2(-2.9, -1), vec2(-3.3, -1)).brightness() > emptied.brightness() + 20
+}

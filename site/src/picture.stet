@@ -15,7 +15,7 @@ pub fn draw(world: World, canvas: HTMLCanvasElement) {
   (width, height) = (frame.width, frame.height)
   camera = camera_for(F32(width) / F32(height))
   stage = Stage { camera, pixel: camera.size.y / F32(height), time: world.time() }
-  knots = threads.trace_lines()
+  knots = threads.trace_lines(world.field)
   trails = gpu.Buffer.of(world.belt.specks.map(Trail.of))
 
   scene = frame.render_to_texture(width, height, transparent, (edit pass) => {

@@ -72,6 +72,8 @@ pub fn Speck.new(seed: Size, route: Route, pole: Pole, energy: Energy) -> Speck 
 // Specks first meet the air at different heights, or their light would lie in stripes.
 fn first_hit(seed: Size) -> Int { air.top - 1 - seed % air.longest_gap }
 
+pub fn Speck.is_slow(self) -> Bool { @carried <= slow_energy }
+
 pub fn Speck.is_trapped(self) -> Bool { @route.turn >= air.top }
 
 // Lowers the height at which the speck turns back. That's all that a squeeze or a wave can do.

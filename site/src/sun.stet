@@ -6,6 +6,14 @@ import ./lines
 import ./pace
 import ./speck { Pole, Route, Speck, line_count, most_energy, slow_energy }
 
+const refill_steps = 10 * pace.steps_per_second
+
+// The emptier the belt is, the faster it fills: by about a tenth of its room each second.
+pub fn refill(edit belt: Belt, edit rng: Rng) {
+  arrivals = (capacity - belt.specks.size + rng.below(refill_steps)) / refill_steps
+  for _ in 0..arrivals { belt.add(new_speck(edit rng)) }
+}
+
 // A speck that the field has just caught. It always turns back above the air.
 pub fn new_speck(edit rng: Rng) -> Speck {
   claim result.is_trapped()

@@ -5,33 +5,36 @@ import math { pi }
 import shading {
   Quad, Rgb, Vec2, Vec4, abs, cos, exp, mix, random, rgb, saturate, sin, smoothstep, sqrt, vec2,
 }
+import ./air { km }
+import ./field { Field }
 import ./globe { Polar }
 import ./lines
 import ./pace
-import ./speck { Speck, line_count, slow_energy }
+import ./speck { Speck, line_count }
 import ./stage { Stage }
 
 const knots_per_line = 256
 const trail_joints = 28
-const trail_seconds = 0.45
-const turns_per_bounce = 14
+const trail_length = 170.0 * F64(km)
+const coil_length = 64 * km
 
 const line_color = rgb(0.014, 0.026, 0.075)
+const stressed_color = rgb(0.3, 0.2, 0.75)
 const fast_color = rgb(0.2, 0.6, 1)
 const slow_color = rgb(1, 0.45, 0.16)
 
-// A point on a line, and the direction in which the line runs there.
-pub data Knot { at: Vec2, heading: Vec2 }
+// A point on a line, the direction in which the line runs there, and how disturbed it is.
+pub data Knot { at: Vec2 = Vec2.zero(), heading: Vec2 = Vec2.zero(), stress: F32 = 0 }
 
 // A row of knots for each line. They're worked out once a frame, and shared by all of its specks.
-pub fn trace_lines() -> Grid<Knot> {
-  var knots =
-    Grid.filled(knots_per_line, line_count, Knot { at: Vec2.zero(), heading: Vec2.zero() })
+pub fn trace_lines(field: Field) -> Grid<Knot> {
+  var knots = Grid.filled(knots_per_line, line_count, Knot {})
   knots.update((column, row, edit knot) => {
     along = (F32(column) + 0.5) / knots_per_line
-    at = lines.place(row, along).point()
-    ahead = lines.place(row, along + 0.001).point()
-    knot = Knot { at, heading: (ahead - at).normalize_or_zero() }
+    rest = lines.place(row, along)
+    (at, ahead) = (field.bend(rest), field.bend(lines.place(row, along + 0.001)))
+    stress = 0.5 * field.strain(rest.point()) + field.shaking(rest.point())
+    knot = Knot { at, heading: (ahead - at).normalize_or_zero(), stress }
   })
 
   knots
@@ -56,7 +59,8 @@ pub fn draw_lines(edit pass: RenderPass, knots: Grid<Knot>, stage: Stage) {
     :add,
     (number, line) => {
       knot = knots.at(number / 2, line)
-      corner_of(number, knot, 0.006, line_color * openness(knot.at), stage)
+      color = line_color.mix(stressed_color, saturate(knot.stress))
+      corner_of(number, knot, 0.006, color * openness(knot.at), stage)
     },
     (_, corner, _) => corner.color.with_alpha(1 - abs(corner.side)),
   )
@@ -74,7 +78,9 @@ pub data Trail {
   acceleration: F32,
   climb: F32,
   climb_rate: F32,
+  coils: F32,
   phase: F32,
+  seconds: F32,
   color: Rgb,
 }
 
@@ -83,8 +89,8 @@ pub fn Trail.of(speck: Speck) -> Trail {
   upward = if speck.pole == :north { 1.0 / length } else { -1.0 / length }
   upward_speed = if speck.is_falling { -pace.speed(speck) } else { pace.speed(speck) }
 
-  // Most are faint, so that the eye can follow the few that aren't.
-  brightness = 0.05 + 0.9 * random(speck.seed).powi(8)
+  // Most are faint, so that the eye can follow the few that aren't. A tipped one stands out.
+  brightness = if speck.is_trapped() { 0.04 + 0.7 * random(speck.seed).powi(8) } else { 0.9 }
   Trail {
     row: (F32(speck.route.line) + 0.5) / line_count,
     along: lines.progress(speck),
@@ -92,8 +98,10 @@ pub fn Trail.of(speck: Speck) -> Trail {
     acceleration: F32(pace.braking(speck) * upward),
     climb: F32(upward_speed / pace.top_speed(speck)),
     climb_rate: F32(pace.braking(speck) / pace.top_speed(speck)),
+    coils: F32(2 * (speck.route.summit - speck.route.turn) / coil_length),
     phase: F32(speck.seed % 628) / 100,
-    color: (if speck.carried <= slow_energy { slow_color } else { fast_color }) * brightness,
+    seconds: F32(trail_length / pace.top_speed(speck)),
+    color: (if speck.is_slow() { slow_color } else { fast_color }) * brightness,
   }
 }
 
@@ -106,7 +114,7 @@ fn Trail.point(self, ago: F32, knots: Grid<Knot>, time: F32) -> Vec2 {
   })
 
   climb = @climb - @climb_rate * ago
-  angle = @phase + 7 * (time - ago) + turns_per_bounce * pi * climb * abs(climb)
+  angle = @phase + 7 * (time - ago) + @coils * pi * climb * abs(climb)
   radius = 0.042 * smoothstep(-0.6, 0.7, Polar.of(knot.at).clearance())
   knot.at + (knot.heading.perpendicular() * sin(angle) + knot.heading * cos(angle)) * radius
 }
@@ -125,8 +133,8 @@ pub fn draw_trails(
     (number, index) => {
       trail = trails.items()[index]
       age = F32(number / 2) / (trail_joints - 1)
-      at = trail.point(age * trail_seconds, knots, stage.time)
-      behind = trail.point(age * trail_seconds + 0.01, knots, stage.time)
+      at = trail.point(age * trail.seconds, knots, stage.time)
+      behind = trail.point(age * trail.seconds + 0.005, knots, stage.time)
       knot = Knot { at, heading: (at - behind).normalize_or_zero() }
       corner_of(number, knot, 0.006, trail.color * (0.6 * (1 - age).powi(2)), stage)
     },

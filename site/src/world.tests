@@ -1,3 +1,4 @@
+import shading { vec2 }
 import ./belt { Tally, capacity }
 
 fn run_for(edit world: World, seconds: Int) {
@@ -8,4 +9,35 @@ test "a field that's left alone keeps all of its specks, and the sky stays dark"
   var world = World(1)
   run_for(edit world, 20)
   expect world.belt.specks.size == capacity and world.belt.light == Tally {}
+}
+
+fn drag_inward(edit world: World, from: Vec2) {
+  world.press(from)
+  world.drag_to(from * 0.5)
+  run_for(edit world, 3)
+  world.release()
+}
+
+test "a drag spills some of the specks, and their light is mostly green" {
+  var world = World(each(1, 2))
+  drag_inward(edit world, vec2(3, -1))
+  expect capacity / 2 < world.belt.specks.size < capacity - 50
+
+  run_for(edit world, 5)
+  expect world.belt.light.green > world.belt.light.red * 3 / 2
+}
+
+test "a tap sends a wave, whose light is mostly red" {
+  var world = World(each(1, 2))
+  world.press(vec2(-2, -2))
+  world.release()
+  run_for(edit world, 10)
+  expect world.belt.light.red > max(world.belt.light.green * 3 / 2, 100)
+}
+
+test "the sun makes up for the specks that were spilled" {
+  var world = World(1)
+  drag_inward(edit world, vec2(3, -1))
+  run_for(edit world, 60)
+  expect world.belt.specks.size > capacity - 10
 }

@@ -1,0 +1,97 @@
+// How the magnetic field is pushed out of shape: by a drag, by a squeeze from all sides, and by
+// waves. The shaders bend the lines by the same numbers that decide which specks are tipped.
+import shading { Vec2, exp, sin, smoothstep }
+import ./globe { Polar }
+
+const wave_count = 6
+const wave_seconds = 2.6
+const wave_speed = 1.2
+const longest_pull = 2.2
+
+// Something that follows its goal, and wobbles before it settles.
+pub data Spring { value: F32 = 0, speed: F32 = 0 }
+
+fn Spring.follow(edit self, goal: F32, seconds: F32) {
+  @speed += ((goal - @value) * 70 - @speed * 7) * seconds
+  @value += @speed * seconds
+}
+
+// A ring that spreads out from `center`.
+pub data Wave { center: Vec2 = Vec2.zero(), age: F32 = wave_seconds }
+
+// How far ahead of the ring this place is.
+fn Wave.lead(self, at: Vec2) -> F32 { (at - @center).length() - @age * wave_speed }
+
+fn Wave.strength(self, at: Vec2) -> F32 {
+  exp(-9 * @lead(at).powi(2)) * smoothstep(wave_seconds, 0.3, @age) * smoothstep(0, 0.1, @age)
+}
+
+// The field is held at `from`, and drawn toward `to`.
+pub data Drag { from: Vec2, to: Vec2 }
+
+pub type Field {
+  grip: Vec2 = Vec2.zero(),
+  pull_x: Spring = Spring {},
+  pull_y: Spring = Spring {},
+  squeeze: Spring = Spring {},
+  waves: [Wave; wave_count] = [Wave {}; wave_count],
+}
+
+pub fn Field.new() -> Field { Field {} }
+
+// `pressure` is how hard it's squeezed from all sides, from 0 to 1.
+pub fn Field.step(edit self, drag: Drag?, pressure: F32, seconds: F32) {
+  var wanted = Vec2.zero()
+  if drag is some(held) {
+    @grip = @grip.mix(held.from, 20 * seconds)
+    reach = held.to - held.from
+    wanted = reach * (longest_pull / max(reach.length(), longest_pull))
+  }
+
+  @pull_x.follow(wanted.x, seconds)
+  @pull_y.follow(wanted.y, seconds)
+  @squeeze.follow(pressure, seconds)
+  for edit wave in @waves { wave.age = min(wave.age + seconds, wave_seconds) }
+}
+
+// The new wave takes the place of the oldest.
+pub fn Field.send_wave(edit self, center: Vec2) {
+  for k in reverse 1..wave_count { @waves[k] = @waves[k - 1] }
+  @waves[0] = Wave { center, age: 0 }
+}
+
+// A longer pull takes more of the field with it, which keeps the lines from crossing.
+fn Field.pull_at(self, at: Vec2) -> Vec2 {
+  pull = Vec2 { x: @pull_x.value, y: @pull_y.value }
+  pull * exp(-(at - @grip).length_squared() / (0.9 + 1.1 * pull.length_squared()))
+}
+
+// How hard the field is squeezed or stretched at a place on a resting line.
+pub fn Field.strain(self, at: Vec2) -> F32 { @pull_at(at).length() + max(@squeeze.value, 0) }
+
+// How hard the waves shake it there.
+pub fn Field.shaking(self, at: Vec2) -> F32 {
+  var sum: F32 = 0
+  for wave in @waves { sum += wave.strength(at) }
+  sum
+}
+
+// Where a place on a resting line has been moved to. The air holds the lines' feet still, and no
+// arch can be pushed into it, so a speck is drawn in the air only when it really is there.
+pub fn Field.bend(self, rest: Polar) -> Vec2 {
+  (at, clearance) = (rest.point(), rest.clearance())
+  if clearance <= 0 { return at }
+
+  var shift = @pull_at(at)
+  for wave in @waves {
+    away = at - wave.center
+    shift += away * (0.075 * sin(wave.lead(at) * 16) * wave.strength(at) / (away.length() + 0.1))
+  }
+
+  shift *= smoothstep(0, 0.8, clearance)
+  up = globe.upward(rest.bearing)
+  outward = shift.dot(up) - 0.6 * @squeeze.value * clearance
+  moved = if outward > 0 { clearance + outward } else { clearance * exp(outward / clearance) }
+  bearing = rest.bearing + up.cross(shift) / rest.radius
+  Polar { bearing, radius: 1 + globe.air_depth(bearing) + moved }.point()
+}

@@ -1,0 +1,28 @@
+// Decides which specks a disturbed field tips toward the air.
+import random { Rng }
+import ./air { km }
+import ./belt { Belt }
+import ./field { Field }
+import ./lines
+import ./speck { Speck }
+
+// Only this share of the specks is looked at in each step, since finding each one is the slow part.
+const share_tried = 0.1
+
+// A squeeze mostly tips fast specks and a wave mostly tips slow ones, so the viewer can choose
+// between green and red.
+fn tips_per_second(speck: Speck, field: Field) -> F32 {
+  at = lines.place(speck.route.line, lines.progress(speck)).point()
+  (strain, shaking) = (min(field.strain(at), 1.5), field.shaking(at))
+  if speck.is_slow() { 0.08 * strain + 1.6 * shaking } else { 0.6 * strain + 0.12 * shaking }
+}
+
+pub fn tip_some(edit belt: Belt, field: Field, seconds: F32, edit rng: Rng) {
+  count = belt.specks.size
+  for _ in 0..(F64(count) * share_tried).ceil().to_int_clamped() {
+    index = rng.below(count)
+    if rng.chance(F64(tips_per_second(belt.specks[index], field) * seconds / share_tried)) {
+      belt.tip(index, rng.between(150 * km, 1100 * km))
+    }
+  }
+}
