@@ -1,5 +1,7 @@
 import shading { Vec2, vec2 }
 import test_tabs { BrowserTab, css, open_blank_tab, open_tab, wait }
+import ./air { km }
+import ./globe
 import ./lines
 import ./stage { camera_for }
 
@@ -46,11 +48,12 @@ fn seen_at(tab: BrowserTab, at: Vec2) -> Seen {
 }
 
 test "the field's lines are drawn on both sides of the planet" {
+  set_time_limit(3m)
   tab = open_world()
   look(tab)
-  for line in [0, 1] {
-    on_line = lines.place(line, 0.5).point()
-    expect seen_at(tab, on_line).blue > seen_at(tab, on_line * 0.95).blue + 10
+  for line in [30, 31] {
+    on_line = lines.place(line, 0.4).point()
+    expect seen_at(tab, on_line).blue > seen_at(tab, on_line * 1.03).blue + 10
   }
 }
 
@@ -80,10 +83,45 @@ fn seen_along(tab: BrowserTab, from: Vec2, to: Vec2) -> Seen {
 }
 
 test "a drag draws the lines away from where they were, on that side alone" {
+  set_time_limit(3m)
   tab = open_world()
   drag(tab, vec2(3.2, -1), vec2(1.8, -0.6))
   pass_time(tab, 3s)
   look(tab)
   emptied = seen_along(tab, vec2(2.9, -1), vec2(3.3, -1))
   expect seen_along(tab, vec2(-2.9, -1), vec2(-3.3, -1)).brightness() > emptied.brightness() + 20
+}
+
+// The mean color of the sky over the forest, at one height and on one side of the pole.
+fn sky_at(tab: BrowserTab, side: F32, kilometers: F32) -> Seen {
+  (near, far) =
+    (globe.in_air(0.1 * side, kilometers * km), globe.in_air(0.55 * side, kilometers * km))
+  seen_along(tab, near.point(), far.point())
+}
+
+test "a drag lights the sky on its own side, with green below and red above" {
+  set_time_limit(3m)
+  tab = open_world()
+  look(tab)
+  expect sky_at(tab, 1, 140).green < 50
+
+  drag(tab, vec2(3.2, -1), vec2(1.8, -0.6))
+  pass_time(tab, 5s)
+  look(tab)
+  (low, high) = (sky_at(tab, 1, 140), sky_at(tab, 1, 250))
+  expect low.green > 130 and low.green > low.red + 50 and low.green > low.blue
+  expect high.red > 70 and high.red > high.green + 20
+  expect low.green > sky_at(tab, -1, 140).green + 40
+}
+
+test "a press that stays put shakes down a red fringe" {
+  set_time_limit(3m)
+  tab = open_world()
+  point_at(tab, vec2(-2.6, -1.5))
+  tab.pointer_down()
+  pass_time(tab, 5s)
+  look(tab)
+  high = sky_at(tab, -1, 250)
+  expect high.red > 70 and high.red > high.green + 30
+  expect sky_at(tab, 1, 250).red < 50
 }

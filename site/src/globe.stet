@@ -15,7 +15,7 @@ pub fn Polar.point(self) -> Vec2 { upward(@bearing) * @radius }
 // The air is drawn far deeper than it really is, and deepest over the forest in the north.
 pub fn air_depth(bearing: F32) -> F32 {
   northness = max(0.5 + 0.5 * cos(bearing), 0)
-  0.24 + 1.0 * northness * sqrt(northness)
+  0.22 + 1.22 * northness * sqrt(northness)
 }
 
 // The place in the air that's this many meters above the ground.

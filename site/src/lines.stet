@@ -14,12 +14,14 @@ pub table cap_width(pole: Pole) -> F32 {
   :south => 0.7
 }
 
-// Where the line comes down, from -1 at the left edge of either polar cap to 1 at the right. The
-// highest arches land nearest to the pole.
-pub fn across(line: Line) -> F32 {
-  side: F32 = if line % 2 == 0 { 1 } else { -1 }
-  side * (F32(pair_count - line / 2) - 0.5) / F32(pair_count)
+// The line's place in either polar cap, counted from the left. The highest arches land nearest to
+// the pole.
+pub fn column(line: Line) -> Int {
+  if line % 2 == 0 { line_count - 1 - line / 2 } else { line / 2 }
 }
+
+// The same place, from -1 at the cap's left edge to 1 at its right.
+pub fn across(line: Line) -> F32 { (F32(column(line)) + 0.5) / F32(pair_count) - 1 }
 
 pub fn bearing_on_cap(pole: Pole, across_cap: F32) -> F32 {
   from_pole = across_cap * cap_width(pole)
@@ -57,6 +59,6 @@ pub fn place(line: Line, along: F32) -> Polar {
   depth = globe.air_depth(bearing)
 
   // The arches are stretched sideways, to fill a wide window.
-  clearance = rise(line) * sin(angle) * (0.8 * depth + 0.62 * sin(bearing).powi(2))
+  clearance = rise(line) * sin(angle) * (0.08 + 0.52 * depth + 0.66 * sin(bearing).powi(2))
   Polar { bearing, radius: 1 + depth + clearance }
 }

@@ -3,6 +3,7 @@ import browser
 import gpu
 import graphics { Frame, RenderPass, Texture }
 import shading { Rgb, Vec2, black, exp, noise, transparent, vec2 }
+import ./aurora
 import ./space
 import ./stage { Stage, camera_for }
 import ./threads { Trail }
@@ -17,10 +18,16 @@ pub fn draw(world: World, canvas: HTMLCanvasElement) {
   stage = Stage { camera, pixel: camera.size.y / F32(height), time: world.time() }
   knots = threads.trace_lines(world.field)
   trails = gpu.Buffer.of(world.belt.specks.map(Trail.of))
+  cells = gpu.Buffer.of(world.glow.cells)
+  northern_glow = aurora.smooth(edit frame, cells, :north)
+  southern_glow = aurora.smooth(edit frame, cells, :south)
 
   scene = frame.render_to_texture(width, height, transparent, (edit pass) => {
     pass.camera = camera
     pass.fill(pixel => space.color_at(pixel.position_2d(), stage))
+    aurora.draw_curtains(edit pass, northern_glow, :north, stage)
+    aurora.draw_curtains(edit pass, southern_glow, :south, stage)
+    aurora.draw_sparks(edit pass, world.glow.sparks, stage)
     threads.draw_lines(edit pass, knots, stage)
     threads.draw_trails(edit pass, trails, knots, stage)
     threads.draw_heads(edit pass, trails, knots, stage)

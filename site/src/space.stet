@@ -30,9 +30,9 @@ fn stars(at: Vec2, cells_per_unit: F32, stage: Stage) -> Rgb {
 // The height runs from 0 on the ground to 1 at the top of the air, where there's a faint rim to
 // show what a speck has to cross. `southness` runs from -1 to 1.
 fn air_color(height: F32, southness: F32) -> Rgb {
-  night = rgb(0.008, 0.022, 0.07)
+  night = rgb(0.01, 0.03, 0.085)
   dusk = night.mix(rgb(0.4, 0.12, 0.12), smoothstep(-0.1, 0.6, southness))
   color = dusk.mix(rgb(0.2, 0.45, 0.9), smoothstep(0.5, 0.85, southness))
-  rim = rgb(0.002, 0.005, 0.013) * smoothstep(0.7, 1, height)
-  (color * exp(-height * 3.2) + rim) * smoothstep(1.02, 0.98, height)
+  rim = rgb(0.001, 0.003, 0.009) * smoothstep(0.8, 1, height)
+  (color * exp(-height * 4.5) + rim) * smoothstep(1.02, 0.98, height)
 }

@@ -90,7 +90,7 @@ pub fn Trail.of(speck: Speck) -> Trail {
   upward_speed = if speck.is_falling { -pace.speed(speck) } else { pace.speed(speck) }
 
   // Most are faint, so that the eye can follow the few that aren't. A tipped one stands out.
-  brightness = if speck.is_trapped() { 0.04 + 0.7 * random(speck.seed).powi(8) } else { 0.9 }
+  brightness = if speck.is_trapped() { 0.04 + 0.7 * random(speck.seed).powi(8) } else { 0.6 }
   Trail {
     row: (F32(speck.route.line) + 0.5) / line_count,
     along: lines.progress(speck),

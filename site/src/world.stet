@@ -3,6 +3,7 @@ import random { Rng }
 import shading { Vec2 }
 import ./belt { Belt }
 import ./field { Field }
+import ./glow { Glow }
 import ./hand { Hand }
 import ./pace { steps_per_second }
 import ./spill
@@ -13,6 +14,7 @@ const step_seconds: F32 = 1.0 / F32(steps_per_second)
 pub type World {
   pub readonly belt: Belt,
   pub readonly field: Field = Field(),
+  pub readonly glow: Glow = Glow(),
   hand: Hand = Hand(),
   steps: Int = 0,
   rng: Rng,
@@ -38,6 +40,6 @@ pub fn World.step(edit self) {
   @hand.step(edit @field, step_seconds)
   @field.step(@hand.drag, 0, step_seconds)
   spill.tip_some(edit @belt, @field, step_seconds, edit @rng)
-  _ = @belt.step()
+  @glow.step(@belt.step(), step_seconds)
   sun.refill(edit @belt, edit @rng)
 }

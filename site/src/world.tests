@@ -21,7 +21,7 @@ fn drag_inward(edit world: World, from: Vec2) {
 test "a drag spills some of the specks, and their light is mostly green" {
   var world = World(each(1, 2))
   drag_inward(edit world, vec2(3, -1))
-  expect capacity / 2 < world.belt.specks.size < capacity - 50
+  expect capacity / 2 < world.belt.specks.count(speck => speck.is_trapped()) < capacity - 100
 
   run_for(edit world, 5)
   expect world.belt.light.green > world.belt.light.red * 3 / 2

@@ -1,0 +1,61 @@
+// The light that lingers in the air after collisions. Only a flash can add to it.
+import shading { Rgb, rgb }
+import ./air { Color, km }
+import ./lines
+import ./speck { Flash, Pole, line_count }
+
+const band_height = 10 * km
+pub const band_count = air.top / band_height
+pub const spark_seconds = 0.35
+
+// An amount of each color of light, counted in flashes.
+pub data Light { red: F32 = 0, green: F32 = 0, violet: F32 = 0 }
+pub Light is vector
+
+pub table one_unit(color: Color) -> Light {
+  :red    => Light { red: 1 }
+  :green  => Light { green: 1 }
+  :violet => Light { violet: 1 }
+}
+
+pub fn Light.color(self) -> Rgb {
+  rgb(1, 0.035, 0.13) * @red + rgb(0.07, 1, 0.3) * @green + rgb(0.55, 0.1, 1) * @violet
+}
+
+// A flash excites the air, which then swells into a glow and slowly fades.
+pub data Cell { excited: Light = Light {}, shining: Light = Light {} }
+
+// Red lasts the longest, as it does in a real aurora.
+fn Cell.fade(edit self, seconds: F32) {
+  released = @excited * (4 * seconds)
+  lost = Light { red: @shining.red / 5, green: @shining.green / 3.5, violet: @shining.violet / 2.5 }
+  @excited -= released
+  @shining += released - lost * seconds
+}
+
+// A flash that's new enough to be drawn by itself.
+pub data Spark { flash: Flash, age: F32 = 0 }
+
+// There's a cell for each line in each band of height, first over the north pole and then the
+// south.
+pub type Glow { pub readonly cells: List<Cell>, pub readonly sparks: List<Spark> = [] }
+
+pub fn Glow.new() -> Glow {
+  Glow { cells: List.filled(2 * band_count * line_count, Cell {}) }
+}
+
+pub fn cell_index(pole: Pole, band: Int, column: Int) -> Int {
+  (Int(pole) * band_count + band) * line_count + column
+}
+
+pub fn Glow.step(edit self, flashes: [Flash], seconds: F32) {
+  for edit cell in @cells { cell.fade(seconds) }
+  for edit spark in @sparks { spark.age += seconds }
+  @sparks.retain(spark => spark.age < spark_seconds)
+
+  for flash in flashes {
+    index = cell_index(flash.pole, flash.height / band_height, lines.column(flash.line))
+    @cells[index].excited += one_unit(flash.color)
+    @sparks.push(Spark { flash })
+  }
+}

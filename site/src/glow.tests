@@ -1,0 +1,35 @@
+import ./speck { Energy, Line, Route, Speck }
+
+// The glow just after one speck has dived into the air.
+pub fn glow_of(line: Line, pole: Pole, energy: Energy) -> Glow {
+  var speck = Speck(5000, Route { line, summit: 400 * km, turn: 0 }, pole, energy), glow = Glow()
+  for _ in 0..60 {
+    flashes: List<Flash> = if speck.fly(20 * km) is some(flash) { [flash] } else { [] }
+    glow.step(flashes, 1.0 / 60)
+  }
+
+  glow
+}
+
+test "a flash lights the one cell that it's in" {
+  pole = each(Pole.north, Pole.south)
+  glow = glow_of(0, pole, 1)
+  expect glow.cells[cell_index(pole, 31, 31)].shining.red > 0.5
+  expect glow.cells.count(cell => cell != Cell {}) == 1
+}
+
+test "the air never shines with more light than it was given, and goes dark again" {
+  var glow = glow_of(5, :north, 30)
+  for _ in 0..40 * 60 {
+    expect total_of(glow) <= 30
+    glow.step([], 1.0 / 60)
+  }
+
+  expect total_of(glow) < 0.01 and glow.sparks.is_empty()
+}
+
+fn total_of(glow: Glow) -> F32 {
+  var sum = Light {}
+  for cell in glow.cells { sum += cell.shining }
+  sum.red + sum.green + sum.violet
+}
