@@ -2,8 +2,10 @@ import shading { Vec2, vec2 }
 import test_tabs { BrowserTab, css, open_blank_tab, open_tab, wait }
 import ./air { km }
 import ./globe
+import ./hills { Row }
 import ./lines
 import ./stage { camera_for }
+import ./trees
 
 with test_tabs
 
@@ -124,4 +126,33 @@ test "a press that stays put shakes down a red fringe" {
   high = sky_at(tab, -1, 250)
   expect high.red > 70 and high.red > high.green + 30
   expect sky_at(tab, 1, 250).red < 50
+}
+
+test "the snow and the lake take on the aurora's green, and the trees stand dark against them" {
+  set_time_limit(3m)
+  snow = Row.ridge.point(0.3) + vec2(0, 0.04)
+  (mid_lake, lakeside) = (vec2(0.15, -0.37), vec2(0.45, -0.32))
+  tab = open_world()
+  look(tab)
+  (starlit_snow, dark_lake) = (seen_at(tab, snow), seen_along(tab, mid_lake, lakeside))
+  expect starlit_snow.blue > starlit_snow.green + 25 and starlit_snow.blue > dark_lake.blue + 30
+
+  drag(tab, vec2(3.2, -1), vec2(1.8, -0.6))
+  pass_time(tab, 5s)
+  look(tab)
+  expect seen_at(tab, snow).green > starlit_snow.green + 30
+  expect seen_along(tab, mid_lake, lakeside).green > dark_lake.green + 70
+
+  firs = trees.planted_on(:coast).filter(tree => tree.kind == :fir)
+  fir = firs.min_by(tree => tree.foot.x.abs()) else panic("there are no firs")
+  boughs = fir.foot + fir.up * (fir.height * 0.2)
+  expect seen_along(tab, boughs, boughs + fir.up * 0.03).blue < starlit_snow.blue - 40
+}
+
+test "the sun lights the southern sea" {
+  set_time_limit(3m)
+  tab = open_world()
+  look(tab)
+  sea = seen_along(tab, vec2(-0.3, 0.88), vec2(0.3, 0.88))
+  expect sea.blue > 140 and sea.blue > seen_along(tab, vec2(-0.3, 0.58), vec2(0.3, 0.58)).blue + 40
 }

@@ -22,8 +22,7 @@ pub fn smooth(edit frame: Frame, cells: gpu.Buffer<Cell>, pole: Pole) -> Texture
     light = light_near(cells, pole, vec2(across * line_count, pixel.uv.y * band_count))
 
     // The eye sees a faint glow well, and a tenfold one as only a few times brighter.
-    color = light.color()
-    color / (0.12 + light.red + light.green + light.violet).pow(0.4)
+    light.color() / (0.12 + light.total()).pow(0.4)
   }))
 }
 

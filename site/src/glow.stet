@@ -18,6 +18,8 @@ pub table one_unit(color: Color) -> Light {
   :violet => Light { violet: 1 }
 }
 
+pub fn Light.total(self) -> F32 { @red + @green + @violet }
+
 pub fn Light.color(self) -> Rgb {
   rgb(1, 0.035, 0.13) * @red + rgb(0.07, 1, 0.3) * @green + rgb(0.55, 0.1, 1) * @violet
 }
@@ -58,4 +60,15 @@ pub fn Glow.step(edit self, flashes: [Flash], seconds: F32) {
     @cells[index].excited += one_unit(flash.color)
     @sparks.push(Spark { flash })
   }
+}
+
+// The glow over the forest in an average one of these columns of cells.
+pub fn Glow.overhead(self, first_column: Int, columns: Int) -> Light {
+  var sum = Light {}
+  for band in 0..band_count {
+    start = cell_index(:north, band, first_column)
+    for cell in @cells[start..start + columns] { sum += cell.shining }
+  }
+
+  sum / F32(columns)
 }

@@ -31,5 +31,5 @@ test "the air never shines with more light than it was given, and goes dark agai
 fn total_of(glow: Glow) -> F32 {
   var sum = Light {}
   for cell in glow.cells { sum += cell.shining }
-  sum.red + sum.green + sum.violet
+  sum.total()
 }

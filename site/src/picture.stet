@@ -2,41 +2,92 @@
 import browser
 import gpu
 import graphics { Frame, RenderPass, Texture }
-import shading { Rgb, Vec2, black, exp, noise, transparent, vec2 }
+import shading { Quad, Rgb, Vec2, black, exp, noise, rgb, smoothstep, transparent, vec2 }
 import ./aurora
+import ./glow { Light }
+import ./hills { Row }
+import ./planet
 import ./space
+import ./speck { line_count }
 import ./stage { Stage, camera_for }
 import ./threads { Trail }
+import ./trees { Tree }
 import ./world { World }
 
 const bloom_size = 256
+const forest: List<List<Tree>> = Row.all.map(trees.planted_on)
 
 pub fn draw(world: World, canvas: HTMLCanvasElement) {
   var frame = Frame.new(canvas)
   (width, height) = (frame.width, frame.height)
   camera = camera_for(F32(width) / F32(height))
-  stage = Stage { camera, pixel: camera.size.y / F32(height), time: world.time() }
+  stage = Stage {
+    camera,
+    pixel: camera.size.y / F32(height),
+    time: world.time(),
+    left_light: shed_by(world.glow.overhead(0, line_count / 2)),
+    right_light: shed_by(world.glow.overhead(line_count / 2, line_count / 2)),
+  }
+
+  sky = draw_sky(edit frame, world, stage)
   knots = threads.trace_lines(world.field)
   trails = gpu.Buffer.of(world.belt.specks.map(Trail.of))
-  cells = gpu.Buffer.of(world.glow.cells)
-  northern_glow = aurora.smooth(edit frame, cells, :north)
-  southern_glow = aurora.smooth(edit frame, cells, :south)
-
   scene = frame.render_to_texture(width, height, transparent, (edit pass) => {
     pass.camera = camera
-    pass.fill(pixel => space.color_at(pixel.position_2d(), stage))
-    aurora.draw_curtains(edit pass, northern_glow, :north, stage)
-    aurora.draw_curtains(edit pass, southern_glow, :south, stage)
-    aurora.draw_sparks(edit pass, world.glow.sparks, stage)
+    pass.fill(pixel => pixel.sample(sky, pixel.uv).rgb())
     threads.draw_lines(edit pass, knots, stage)
     threads.draw_trails(edit pass, trails, knots, stage)
     threads.draw_heads(edit pass, trails, knots, stage)
+    aurora.draw_sparks(edit pass, world.glow.sparks, stage)
+    draw_land(edit pass, sky, stage)
   })
 
-  smeared = blur(edit frame, scene, vec2(0.14 / camera.size.x, 0))
-  bloom = blur(edit frame, smeared, vec2(0, 0.14 / camera.size.y))
+  show(frame, scene, stage)
+}
+
+// However bright the sky gets, the snow under it stays darker. Red and green would mix to gray
+// there, so the stronger of them is favored.
+fn shed_by(light: Light) -> Rgb {
+  tint = light.color() / (light.total() + 12)
+  tint * tint * rgb(0.6, 1.8, 4)
+}
+
+fn draw_sky(edit frame: Frame, world: World, stage: Stage) -> Texture {
+  cells = gpu.Buffer.of(world.glow.cells)
+  northern_glow = aurora.smooth(edit frame, cells, :north)
+  southern_glow = aurora.smooth(edit frame, cells, :south)
+  frame.render_to_texture(frame.width, frame.height, transparent, (edit pass) => {
+    pass.camera = stage.camera
+    pass.fill(pixel => space.color_at(pixel.position_2d(), stage))
+    aurora.draw_curtains(edit pass, northern_glow, :north, stage)
+    aurora.draw_curtains(edit pass, southern_glow, :south, stage)
+  })
+}
+
+fn draw_land(edit pass: RenderPass, sky: Texture, stage: Stage) {
+  pass.draw_quads(
+    gpu.Buffer.of([Quad.square(Vec2.zero(), planet.outer_radius)]),
+    :alpha,
+    quad => quad,
+    (pixel, _) => planet.color_at(pixel.position_2d(), sky, stage),
+  )
+  for row in Row.all {
+    pass.draw_quads(
+      gpu.Buffer.of(forest[Int(row)]),
+      :alpha,
+      tree => tree.quad(),
+      (pixel, tree) => tree.color_at(pixel.position_2d(), stage),
+    )
+  }
+}
+
+fn show(take frame: Frame, scene: Texture, stage: Stage) {
+  smeared = blur(edit frame, scene, vec2(0.14 / stage.camera.size.x, 0))
+  bloom = blur(edit frame, smeared, vec2(0, 0.14 / stage.camera.size.y))
   frame.render_to_screen(black, (edit pass) => pass.fill(pixel => {
-    light = pixel.sample(scene, pixel.uv).rgb() + pixel.sample(bloom, pixel.uv).rgb() * 0.25
+    halo = pixel.sample(bloom, pixel.uv).rgb()
+    light = pixel.sample(scene, pixel.uv).rgb()
+      + halo * (0.06 + 0.25 * smoothstep(0.1, 0.6, max(halo.r, halo.g)))
 
     // A little grain hides the steps between dark colors, and bright ones ease toward white.
     grain = 0.96 + 0.08 * noise(vec2(pixel.x, pixel.y) - 0.5)

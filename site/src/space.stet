@@ -8,7 +8,8 @@ pub fn color_at(at: Vec2, stage: Stage) -> Rgb {
   height = max(place.radius - 1, 0) / globe.air_depth(place.bearing)
   starlight = (stars(at, 5, stage) + stars(at, 17, stage) * 0.2) * smoothstep(0, 0.6, height)
   glare = rgb(1.6, 0.5, 0.2) * exp(-((at - vec2(0, 2)) * vec2(0.6, 1)).length() * 4)
-  nebula(at) + starlight + glare + air_color(height, at.y / max(place.radius, 1))
+  mist = stage.aurora_light(at) * (0.22 * exp(-height * 6))
+  nebula(at) + starlight + glare + mist + air_color(height, at.y / max(place.radius, 1))
 }
 
 fn nebula(at: Vec2) -> Rgb {
@@ -31,7 +32,7 @@ fn stars(at: Vec2, cells_per_unit: F32, stage: Stage) -> Rgb {
 // show what a speck has to cross. `southness` runs from -1 to 1.
 fn air_color(height: F32, southness: F32) -> Rgb {
   night = rgb(0.01, 0.03, 0.085)
-  dusk = night.mix(rgb(0.4, 0.12, 0.12), smoothstep(-0.1, 0.6, southness))
+  dusk = night.mix(rgb(0.4, 0.1, 0.16), smoothstep(0.05, 0.7, southness))
   color = dusk.mix(rgb(0.2, 0.45, 0.9), smoothstep(0.5, 0.85, southness))
   rim = rgb(0.001, 0.003, 0.009) * smoothstep(0.8, 1, height)
   (color * exp(-height * 4.5) + rim) * smoothstep(1.02, 0.98, height)
