@@ -3,9 +3,10 @@ import browser
 import gpu
 import graphics
 import shading { Vec2, vec2 }
+import extra/gestures
+import ./lens { Lens }
 import ./pace { steps_per_second }
 import ./picture
-import ./stage { camera_for }
 import ./world { World }
 
 const step_seconds = 1.0 / F64(steps_per_second)
@@ -15,11 +16,30 @@ var has_gpu: Bool? = none
 
 // The world keeps nothing on the GPU, so it outlasts the loss of one.
 var world = World(1)
+var lens = Lens()
+var pointers = gestures.Pointers()
 
 fn place_of(event: PointerEvent) -> Vec2 {
-  size = vec2(F32(max(event.width, 1.0)), F32(max(event.height, 1.0)))
-  camera = camera_for(size.x / size.y)
-  camera.top_left + vec2(F32(event.x), F32(event.y)) / size * camera.size
+  window = vec2(F32(max(event.width, 1.0)), F32(max(event.height, 1.0)))
+  @lens.point_under(vec2(F32(event.x), F32(event.y)), window)
+}
+
+// One finger works the field. A second lets go of it, and the two pinch to zoom.
+fn press(event: PointerEvent) {
+  if event.button != 0 { return }
+  @pointers.press(event)
+  if @pointers.count() == 1 { @world.press(place_of(event)) } else { @world.release() }
+}
+
+fn follow(event: PointerEvent) {
+  motion = @pointers.move(event) else return
+  @lens.zoom_by(F32(motion.scale))
+  @world.drag_to(place_of(event))
+}
+
+fn let_go(event: PointerEvent) {
+  @pointers.cancel(event)
+  @world.release()
 }
 
 // A browser may take its GPU away, as after a long sleep, and then have none for a while.
@@ -47,11 +67,12 @@ task play {
     last_frame = now
     while unspent >= step_seconds {
       @world.step()
+      @lens.step(F32(step_seconds))
       unspent -= step_seconds
     }
 
     graphics.resize_to_display(canvas)
-    picture.draw(@world, canvas)
+    picture.draw(@world, @lens, canvas)
   }
 }
 
@@ -61,10 +82,11 @@ view Page() {
       role="img"
       aria-label="Charged specks spiral from pole to pole in a small planet's magnetic field."
       on.mount={@screen = element}
-      on.pointerdown={@world.press(place_of(event))}
-      on.pointermove={@world.drag_to(place_of(event))}
-      on.pointerup={@world.release()}
-      on.pointercancel={@world.release()}
+      on.pointerdown={press(event)}
+      on.pointermove={follow(event)}
+      on.pointerup={let_go(event)}
+      on.pointercancel={let_go(event)}
+      on.wheel.prevent={@lens.zoom_by(F32(gestures.wheel(event, always_zooms: true).scale))}
     ></canvas>
     if @has_gpu == false { <p>"This page needs WebGPU."</p> }
   </main>

@@ -3,8 +3,8 @@ import test_tabs { BrowserTab, css, open_blank_tab, open_tab, wait }
 import ./air { km }
 import ./globe
 import ./hills { Row }
+import ./lens { Lens }
 import ./lines
-import ./stage { camera_for }
 import ./trees
 
 with test_tabs
@@ -33,8 +33,8 @@ fn look(tab: BrowserTab) {
   wait(200ms)
 }
 
-fn on_screen(at: Vec2) -> (F64, F64) {
-  camera = camera_for(F32(width) / F32(height))
+fn on_screen(at: Vec2, zoom: F32 = 1) -> (F64, F64) {
+  camera = Lens(zoom: zoom).camera(vec2(width, height))
   pixel = (at - camera.top_left) / camera.size * vec2(width, height)
   (F64(pixel.x), F64(pixel.y))
 }
@@ -43,8 +43,8 @@ data Seen { red: Int, green: Int, blue: Int }
 
 fn Seen.brightness(self) -> Int { @red + @green + @blue }
 
-fn seen_at(tab: BrowserTab, at: Vec2) -> Seen {
-  (x, y) = on_screen(at)
+fn seen_at(tab: BrowserTab, at: Vec2, zoom: F32 = 1) -> Seen {
+  (x, y) = on_screen(at, zoom: zoom)
   color = tab.color_at(css("canvas"), x, y)
   Seen { red: color.r, green: color.g, blue: color.b }
 }
@@ -155,4 +155,21 @@ test "the sun lights the southern sea" {
   look(tab)
   sea = seen_along(tab, vec2(-0.3, 0.88), vec2(0.3, 0.88))
   expect sea.blue > 140 and sea.blue > seen_along(tab, vec2(-0.3, 0.58), vec2(0.3, 0.58)).blue + 40
+}
+
+test "the wheel and a pinch each zoom in, until the lake's near bank fills the window" {
+  set_time_limit(3m)
+  tab = open_world()
+  if each(true, false) {
+    for _ in 0..8 { tab.scroll_by(css("canvas"), 0.0, -200.0) }
+  } else {
+    tab.finger_down(css("canvas"), 300.0, 300.0)
+    tab.finger_down(css("canvas"), 330.0, 300.0, finger: 2)
+    tab.finger_move(css("canvas"), 500.0, 300.0, finger: 2)
+  }
+
+  pass_time(tab, 1500ms)
+  look(tab)
+  snow = Row.meadow.point(-0.55) + vec2(0, 0.02)
+  expect seen_at(tab, snow, zoom: 3).blue > seen_at(tab, snow - vec2(0, 0.04), zoom: 3).blue + 40
 }

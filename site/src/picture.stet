@@ -6,10 +6,11 @@ import shading { Quad, Rgb, Vec2, black, exp, noise, rgb, smoothstep, transparen
 import ./aurora
 import ./glow { Light }
 import ./hills { Row }
+import ./lens { Lens }
 import ./planet
 import ./space
 import ./speck { line_count }
-import ./stage { Stage, camera_for }
+import ./stage { Stage }
 import ./threads { Trail }
 import ./trees { Tree }
 import ./world { World }
@@ -17,10 +18,10 @@ import ./world { World }
 const bloom_size = 256
 const forest: List<List<Tree>> = Row.all.map(trees.planted_on)
 
-pub fn draw(world: World, canvas: HTMLCanvasElement) {
+pub fn draw(world: World, lens: Lens, canvas: HTMLCanvasElement) {
   var frame = Frame.new(canvas)
   (width, height) = (frame.width, frame.height)
-  camera = camera_for(F32(width) / F32(height))
+  camera = lens.camera(vec2(F32(width), F32(height)))
   stage = Stage {
     camera,
     pixel: camera.size.y / F32(height),

@@ -1,0 +1,28 @@
+// The viewer's camera, which glides between the whole field and the forest.
+import shading { Camera2d, Vec2, clamp, vec2 }
+
+const most_zoom = 3.0
+
+// `zoom` follows `goal`. At 1, the whole field is in view.
+pub type Lens { zoom: F32, goal: F32 }
+
+pub fn Lens.new(zoom: F32 = 1) -> Lens { Lens { zoom, goal: zoom } }
+
+pub fn Lens.zoom_by(edit self, factor: F32) { @goal = clamp(@goal * factor, 1, most_zoom) }
+
+pub fn Lens.step(edit self, seconds: F32) { @zoom += (@goal - @zoom) * 5 * seconds }
+
+// The part of the world that a window of this size shows. A narrow one crops the field's sides.
+pub fn Lens.camera(self, window: Vec2) -> Camera2d {
+  aspect = window.x / window.y
+  size = vec2(aspect, 1) * (max(4.7, 4.6 / aspect) / @zoom)
+
+  // The view rises toward the aurora as it closes in, but never loses the nearest hill.
+  middle = max(-0.78 - 0.3 * (@zoom - 1), 0.3 - size.y / 2)
+  Camera2d { top_left: vec2(0, middle) - size / 2, size }
+}
+
+pub fn Lens.point_under(self, pixel: Vec2, window: Vec2) -> Vec2 {
+  camera = @camera(window)
+  camera.top_left + pixel / window * camera.size
+}
