@@ -2,6 +2,7 @@ import shading { Vec2, vec2 }
 import test_tabs { BrowserTab, css, open_blank_tab, open_tab, wait }
 import ./air { km }
 import ./globe
+import ./herd { Dinosaur, sleeping_herd }
 import ./hills { Row }
 import ./lens { Lens }
 import ./lines
@@ -171,5 +172,29 @@ test "the wheel and a pinch each zoom in, until the lake's near bank fills the w
   pass_time(tab, 1500ms)
   look(tab)
   snow = Row.meadow.point(-0.55) + vec2(0, 0.02)
-  expect seen_at(tab, snow, zoom: 3).blue > seen_at(tab, snow - vec2(0, 0.04), zoom: 3).blue + 40
+  expect seen_at(tab, snow, zoom: 2.5).blue
+    > seen_at(tab, snow - vec2(0, 0.04), zoom: 2.5).blue + 40
+}
+
+fn above_foot(dinosaur: Dinosaur, sizes: F32) -> Vec2 {
+  dinosaur.foot() + dinosaur.row.up(dinosaur.along) * (dinosaur.size * sizes)
+}
+
+// Nothing else in the forest is more red than blue.
+fn is_hide(seen: Seen) -> Bool { seen.red > seen.blue }
+
+test "each dinosaur lies asleep in its place, and a long neck stands up under a bright sky" {
+  set_time_limit(3m)
+  tab = open_world()
+  look(tab)
+  for dinosaur in sleeping_herd() { expect is_hide(seen_at(tab, above_foot(dinosaur, 0.2))) }
+
+  long_neck = sleeping_herd()[1]
+  back = above_foot(long_neck, 0.55)
+  expect not is_hide(seen_at(tab, back))
+
+  drag(tab, vec2(3.2, -1), vec2(1.8, -0.6))
+  pass_time(tab, 4s)
+  look(tab)
+  expect is_hide(seen_at(tab, back))
 }

@@ -55,14 +55,15 @@ fn Ray.new(pole: Pole, curtain: F32, across: F32, time: F32) -> Ray {
   streaks = noise(vec2(across * 75 + drift * 2, time * 0.7 + curtain * 7))
   bundles = noise(vec2(across * 19 - drift * 2, time * 0.4 + curtain * 3))
   patches = smoothstep(0.1, 0.7, noise(vec2(across * 2.5 + drift * 0.5, curtain * 11 + time * 0.1)))
+  fold = 0.55 + 0.45 * smoothstep(-0.9, -0.2, cos(winding))
+  ends = smoothstep(overhang, 0.8, across.abs())
   Ray {
     pole,
     across,
     bearing: lines.bearing_on_cap(pole, across + 0.1 * sin(winding)),
-    hem: (90 + curtain * 23 + cos(winding) * 13 + swell * 44) * km,
+    hem: (90 + curtain * 23 + cos(winding) * 16 + swell * 44) * km,
     stretch: 0.86 + 0.18 * bundles + 0.1 * streaks,
-    strength: (0.4 + streaks * streaks) * (0.35 + bundles) * (0.12 + patches)
-      * smoothstep(overhang, 0.8, across.abs()),
+    strength: (0.4 + streaks * streaks) * (0.35 + bundles) * (0.12 + patches) * fold * ends,
   }
 }
 
@@ -77,7 +78,8 @@ fn Ray.color_at(self, pixel: Fragment, smoothed: Texture) -> Rgb {
   above_hem = pixel.uv.y * (air.top - @hem)
   height = (@hem + above_hem / @stretch) / air.top
   light = smoothed.sample(vec2(0.5 + 0.5 * @across / overhang, height)).rgb()
-  profile = smoothstep(0, 7 * km, above_hem) * (0.17 + exp(-above_hem / (30 * km)))
+  veil = 0.07 + 0.14 * smoothstep(0.55, 0.75, height)
+  profile = smoothstep(0, 7 * km, above_hem) * (veil + exp(-above_hem / (30 * km)))
   edges =
     smoothstep(0.5, 0, (pixel.uv.x - 0.5).abs()) * smoothstep(1, 0.62, max(height, pixel.uv.y))
   light * (0.46 * @strength * profile * edges)

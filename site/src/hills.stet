@@ -3,13 +3,14 @@ import shading { Vec2, sin, vec2 }
 import ./globe
 
 // Each crest is part of a circle. The skyline is the planet's own edge, and nearer rows are
-// flatter. `reach` is how far a crest runs on each side of its top.
-pub table Row | top: F32 | radius: F32 | reach: F32 {
-  skyline     | -1       | 1           | 1.55
-  ridge       | -0.8     | 1.25        | 1.1
-  shore       | -0.56    | 1.9         | 0.98
-  meadow      | -0.12    | 3.5         | 0.98
-  coast       | 0.22     | 12          | 0.93
+// flatter. A crest runs as far as `reach` on each side of its top, and dinosaurs walk `footing`
+// below it.
+pub table Row | top: F32 | radius: F32 | reach: F32 | footing: F32 {
+  skyline     | -1       | 1           | 1.55       | 0.04
+  ridge       | -0.8     | 1.25        | 1.1        | 0.08
+  shore       | -0.56    | 1.9         | 0.98       | 0.03
+  meadow      | -0.12    | 3.5         | 0.98       | 0.19
+  coast       | 0.22     | 12          | 0.93       | 0.1
 }
 
 fn Row.center(self) -> Vec2 { vec2(0, @top + @radius) }

@@ -1,7 +1,7 @@
 // The viewer's camera, which glides between the whole field and the forest.
 import shading { Camera2d, Vec2, clamp, vec2 }
 
-const most_zoom = 3.0
+const most_zoom = 2.5
 
 // `zoom` follows `goal`. At 1, the whole field is in view.
 pub type Lens { zoom: F32, goal: F32 }
@@ -18,7 +18,7 @@ pub fn Lens.camera(self, window: Vec2) -> Camera2d {
   size = vec2(aspect, 1) * (max(4.7, 4.6 / aspect) / @zoom)
 
   // The view rises toward the aurora as it closes in, but never loses the nearest hill.
-  middle = max(-0.78 - 0.3 * (@zoom - 1), 0.3 - size.y / 2)
+  middle = max(-0.78 - 0.3 * (@zoom - 1), 0.42 - size.y / 2)
   Camera2d { top_left: vec2(0, middle) - size / 2, size }
 }
 

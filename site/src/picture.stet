@@ -4,6 +4,7 @@ import gpu
 import graphics { Frame, RenderPass, Texture }
 import shading { Quad, Rgb, Vec2, black, exp, noise, rgb, smoothstep, transparent, vec2 }
 import ./aurora
+import ./figures
 import ./glow { Light }
 import ./hills { Row }
 import ./lens { Lens }
@@ -40,7 +41,7 @@ pub fn draw(world: World, lens: Lens, canvas: HTMLCanvasElement) {
     threads.draw_trails(edit pass, trails, knots, stage)
     threads.draw_heads(edit pass, trails, knots, stage)
     aurora.draw_sparks(edit pass, world.glow.sparks, stage)
-    draw_land(edit pass, sky, stage)
+    draw_land(edit pass, world, sky, stage)
   })
 
   show(frame, scene, stage)
@@ -65,7 +66,7 @@ fn draw_sky(edit frame: Frame, world: World, stage: Stage) -> Texture {
   })
 }
 
-fn draw_land(edit pass: RenderPass, sky: Texture, stage: Stage) {
+fn draw_land(edit pass: RenderPass, world: World, sky: Texture, stage: Stage) {
   pass.draw_quads(
     gpu.Buffer.of([Quad.square(Vec2.zero(), planet.outer_radius)]),
     :alpha,
@@ -79,6 +80,7 @@ fn draw_land(edit pass: RenderPass, sky: Texture, stage: Stage) {
       tree => tree.quad(),
       (pixel, tree) => tree.color_at(pixel.position_2d(), stage),
     )
+    figures.draw(edit pass, world.herd.filter(dinosaur => dinosaur.row == row), stage)
   }
 }
 

@@ -36,7 +36,7 @@ fn mountains(at: Vec2, stage: Stage) -> Rgba {
   size = (0.1 + 0.17 * noise(vec2(range, 3))) * smoothstep(1.5, 0.7, abs(place.bearing))
   top = size * (1 - 1.15 * abs(from_peak) + 0.12 * crags) - 0.02
   facing = smoothstep(0.03, -0.03, from_peak + crags * 0.45)
-  rock = stage.light_on(at) * (0.1 + (0.12 + 0.4 * facing) * smoothstep(0, 0.14, height))
+  rock = stage.light_on(at) * (0.06 + (0.06 + 0.75 * facing) * smoothstep(0, 0.14, height))
   rock.with_alpha(stage.coverage(height - top))
 }
 
@@ -66,7 +66,7 @@ fn lake(at: Vec2, sky: Texture, stage: Stage) -> Rgb {
   depth = Row.shore.depth(at)
   ripples = noise(vec2(at.x * 7 + stage.time * 0.15, depth * 90 - stage.time * 0.8)) - 0.5
   mirrored = Polar {
-    bearing: at.x * 0.85 + ripples * 0.05,
+    bearing: at.x * 0.85 + ripples * 0.035,
     radius: 1.2 + depth * 2.6 + ripples * 0.1,
   }
 

@@ -5,6 +5,7 @@ import ./belt { Belt }
 import ./field { Field }
 import ./glow { Glow }
 import ./hand { Hand }
+import ./herd { Dinosaur, sleeping_herd }
 import ./pace { steps_per_second }
 import ./spill
 import ./sun
@@ -15,6 +16,7 @@ pub type World {
   pub readonly belt: Belt,
   pub readonly field: Field = Field(),
   pub readonly glow: Glow = Glow(),
+  pub readonly herd: List<Dinosaur> = sleeping_herd(),
   hand: Hand = Hand(),
   steps: Int = 0,
   rng: Rng,
@@ -42,4 +44,5 @@ pub fn World.step(edit self) {
   spill.tip_some(edit @belt, @field, step_seconds, edit @rng)
   @glow.step(@belt.step(), step_seconds)
   sun.refill(edit @belt, edit @rng)
+  for edit dinosaur in @herd { dinosaur.step(@glow, step_seconds, edit @rng) }
 }
