@@ -1,46 +1,14 @@
-// The page: it passes input to the world, steps it 60 times a second, and draws it on each frame.
+// The page: it steps the world 60 times a second, and draws it on each frame.
 import browser
 import gpu
 import graphics
-import shading { Vec2, vec2 }
-import extra/gestures
-import ./lens { Lens }
-import ./pace { steps_per_second }
+import ./pace { step_seconds }
+import ./panel { Panel }
 import ./picture
-import ./world { World }
-
-const step_seconds = 1.0 / F64(steps_per_second)
+import ./session
 
 var screen: HTMLCanvasElement? = none
 var has_gpu: Bool? = none
-
-// The world keeps nothing on the GPU, so it outlasts the loss of one.
-var world = World(1)
-var lens = Lens()
-var pointers = gestures.Pointers()
-
-fn place_of(event: PointerEvent) -> Vec2 {
-  window = vec2(F32(max(event.width, 1.0)), F32(max(event.height, 1.0)))
-  @lens.point_under(vec2(F32(event.x), F32(event.y)), window)
-}
-
-// One finger works the field. A second lets go of it, and the two pinch to zoom.
-fn press(event: PointerEvent) {
-  if event.button != 0 { return }
-  @pointers.press(event)
-  if @pointers.count() == 1 { @world.press(place_of(event)) } else { @world.release() }
-}
-
-fn follow(event: PointerEvent) {
-  motion = @pointers.move(event) else return
-  @lens.zoom_by(F32(motion.scale))
-  @world.drag_to(place_of(event))
-}
-
-fn let_go(event: PointerEvent) {
-  @pointers.cancel(event)
-  @world.release()
-}
 
 // A browser may take its GPU away, as after a long sleep, and then have none for a while.
 task find_gpu {
@@ -66,28 +34,27 @@ task play {
     unspent = min(unspent + (now - last_frame) / 1000.0, 6.25 * step_seconds)
     last_frame = now
     while unspent >= step_seconds {
-      @world.step()
-      @lens.step(F32(step_seconds))
+      session.step()
       unspent -= step_seconds
     }
 
     graphics.resize_to_display(canvas)
-    picture.draw(@world, @lens, canvas)
+    picture.draw(session.world, session.lens, canvas)
   }
 }
 
 view Page() {
-  <main>
+  <main class="dark" on.keydown={panel.hear_key(event)}>
     <canvas
       role="img"
-      aria-label="Charged specks spiral from pole to pole in a small planet's magnetic field."
+      aria-label="Dinosaurs in a snowy forest on a small planet. Specks spiral along its magnetic field, and light an aurora where they reach the air."
       on.mount={@screen = element}
-      on.pointerdown={press(event)}
-      on.pointermove={follow(event)}
-      on.pointerup={let_go(event)}
-      on.pointercancel={let_go(event)}
-      on.wheel.prevent={@lens.zoom_by(F32(gestures.wheel(event, always_zooms: true).scale))}
+      on.pointerdown={session.press(event)}
+      on.pointermove={session.follow(event)}
+      on.pointerup={session.let_go(event)}
+      on.pointercancel={session.let_go(event)}
+      on.wheel.prevent={session.turn_wheel(event)}
     ></canvas>
-    if @has_gpu == false { <p>"This page needs WebGPU."</p> }
+    if @has_gpu == false { <p class="no-gpu">"This page needs WebGPU."</p> } else { <Panel/> }
   </main>
 }

@@ -4,9 +4,10 @@ import ./air { km }
 import ./globe
 import ./herd { Dinosaur, sleeping_herd }
 import ./hills { Row }
-import ./lens { Lens }
+import ./lens { Lens, forest_zoom }
 import ./lines
 import ./trees
+import ./world { World }
 
 with test_tabs
 
@@ -197,4 +198,52 @@ test "each dinosaur lies asleep in its place, and a long neck stands up under a 
   pass_time(tab, 4s)
   look(tab)
   expect is_hide(seen_at(tab, back))
+}
+
+// The ledger's figure that has this class, such as "red".
+fn units(tab: BrowserTab, kind: Str) -> Int {
+  (figure, _) = tab.texts(css(".ledger .{kind}"))[0].cut(' ')
+  figure.replace(",", "").to_int() else panic("the ledger has no number for {kind}")
+}
+
+test "the ledger shows the world's own figures, and squeezing wakes every dinosaur" {
+  set_time_limit(3m)
+  tab = open_world()
+  expect tab.texts(css(".herd")) == ["0 of 9 dinosaurs awake"]
+  expect units(tab, "carried") == World(1).belt.energy()
+  expect tab.texts(css(".ledger li"))[1..] == ["0 red", "0 green", "0 violet"]
+
+  tab.click("Squeeze")
+  pass_time(tab, 2s)
+  tab.press("s")
+  pass_time(tab, 4s)
+  expect tab.texts(css(".herd")) == ["9 of 9 dinosaurs awake"]
+  expect units(tab, "green") > units(tab, "red") > units(tab, "violet") > 0
+  expect units(tab, "carried") < World(1).belt.energy() - 3000
+}
+
+test "the Shake button and its key each make more red than green" {
+  set_time_limit(3m)
+  tab = open_world()
+  if each(true, false) { tab.click("Shake") } else { tab.press("w") }
+  pass_time(tab, 8s)
+  expect units(tab, "red") > max(units(tab, "green"), 200)
+}
+
+test "the Forest button goes in, its key comes out, and the explanation opens and closes" {
+  set_time_limit(3m)
+  tab = open_world()
+  tab.click("Forest")
+  expect tab.attribute("Forest", "aria-pressed") == "true"
+  pass_time(tab, 2s)
+  look(tab)
+  expect is_hide(seen_at(tab, above_foot(sleeping_herd()[5], 0.2), zoom: forest_zoom))
+
+  pass_time(tab, 100ms)
+  tab.press("f")
+  expect tab.attribute("Forest", "aria-pressed") == "false"
+  tab.click("How it works")
+  expect tab.is_visible("Where the lights come from")
+  tab.click("Close")
+  expect not tab.is_visible("Where the lights come from")
 }

@@ -2,11 +2,18 @@
 import shading { Camera2d, Vec2, clamp, vec2 }
 
 const most_zoom = 2.5
+pub const forest_zoom = 1.65
 
 // `zoom` follows `goal`. At 1, the whole field is in view.
 pub type Lens { zoom: F32, goal: F32 }
 
 pub fn Lens.new(zoom: F32 = 1) -> Lens { Lens { zoom, goal: zoom } }
+
+pub fn Lens.is_close(self) -> Bool { @goal > 1.3 }
+
+pub fn Lens.toggle(edit self) {
+  @goal = if @is_close() { 1 } else { forest_zoom }
+}
 
 pub fn Lens.zoom_by(edit self, factor: F32) { @goal = clamp(@goal * factor, 1, most_zoom) }
 

@@ -3,6 +3,7 @@ import ./air { km }
 import ./speck { Speck, Stride, longest_stride }
 
 pub const steps_per_second = 60
+pub const step_seconds = 1.0 / 60.0
 
 // The speck's speed over the equator, in meters a second.
 pub fn top_speed(speck: Speck) -> F64 { F64(speck.energy).sqrt() * F64(90 * km) + F64(130 * km) }

@@ -1,16 +1,16 @@
 // Everything that moves, one step at a time. picture.stet draws it.
 import random { Rng }
-import shading { Vec2 }
+import shading { Vec2, vec2 }
 import ./belt { Belt }
 import ./field { Field }
 import ./glow { Glow }
 import ./hand { Hand }
 import ./herd { Dinosaur, sleeping_herd }
-import ./pace { steps_per_second }
+import ./pace { step_seconds, steps_per_second }
 import ./spill
 import ./sun
 
-const step_seconds: F32 = 1.0 / F32(steps_per_second)
+const squeeze_seconds = 2.2
 
 pub type World {
   pub readonly belt: Belt,
@@ -18,6 +18,7 @@ pub type World {
   pub readonly glow: Glow = Glow(),
   pub readonly herd: List<Dinosaur> = sleeping_herd(),
   hand: Hand = Hand(),
+  squeeze_left: F32 = 0,
   steps: Int = 0,
   rng: Rng,
 }
@@ -37,10 +38,20 @@ pub fn World.drag_to(edit self, at: Vec2) { @hand.move_to(at) }
 
 pub fn World.release(edit self) { @hand = Hand() }
 
+// Squeezes the whole field for a moment.
+pub fn World.squeeze(edit self) { @squeeze_left = squeeze_seconds }
+
+// Sends a wave through each side of the field.
+pub fn World.shake(edit self) {
+  @field.send_wave(vec2(-2.2, -1.7))
+  @field.send_wave(vec2(2.2, -1.7))
+}
+
 pub fn World.step(edit self) {
   @steps += 1
   @hand.step(edit @field, step_seconds)
-  @field.step(@hand.drag, 0, step_seconds)
+  @squeeze_left = max(@squeeze_left - step_seconds, 0)
+  @field.step(@hand.drag, if @squeeze_left > 0 { 0.8 } else { 0 }, step_seconds)
   spill.tip_some(edit @belt, @field, step_seconds, edit @rng)
   @glow.step(@belt.step(), step_seconds)
   sun.refill(edit @belt, edit @rng)

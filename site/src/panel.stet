@@ -1,0 +1,98 @@
+// The words and buttons that lie over the picture.
+import icons { Icon }
+import widgets/dialog { Dialog }
+import widgets/shortcuts { Command }
+import widgets/tooltips { Tooltips }
+import ./session
+
+type Action = squeeze | shake | toggle_view | explain
+
+const commands: List<Command<Action>> = [
+  Command { id: :squeeze, label: "Squeeze the field", keys: "s" },
+  Command { id: :shake, label: "Shake it with waves", keys: "w" },
+  Command { id: :toggle_view, label: "Visit the forest, or leave it", keys: "f" },
+  Command { id: :explain, label: "How it works", keys: "?" },
+]
+
+var listener = shortcuts.Listener()
+var is_explaining = false
+
+pub fn hear_key(event: KeyEvent) {
+  chosen = @listener.press(event, commands) else return
+  match chosen {
+    :squeeze => session.squeeze()
+    :shake => session.shake()
+    :toggle_view => session.toggle_view()
+    :explain => @is_explaining = true
+  }
+}
+
+pub view Panel() {
+  <header>
+    <h1>"Lights for the Long Night"</h1>
+    <p>"Drag the field to squeeze it."<br/>"Tap to shake it."</p>
+  </header>
+  <footer>
+    <Ledger/>
+    <Controls/>
+  </footer>
+  if @is_explaining { <Explanation/> }
+  <Tooltips/>
+}
+
+view Ledger() {
+  live awake = session.world.herd.count(dinosaur => dinosaur.is_awake())
+  live light = session.world.belt.light
+
+  <div class="ledger">
+    <p class="herd">"{@awake} of {session.world.herd.size} dinosaurs awake"</p>
+    <ul aria-label="Units of energy">
+      <li class="carried">"{session.world.belt.energy().with_commas()} in the field"</li>
+      <li class="red">"{@light.red.with_commas()} red"</li>
+      <li class="green">"{@light.green.with_commas()} green"</li>
+      <li class="violet">"{@light.violet.with_commas()} violet"</li>
+    </ul>
+  </div>
+}
+
+view Controls() {
+  <div class="controls">
+    <button data-tip="Spill fast specks, for green" data-tip-keys="S" on.click={session.squeeze()}>
+      <Icon name={icons.shrink}/>"Squeeze"
+    </button>
+    <button data-tip="Spill slow specks, for red" data-tip-keys="W" on.click={session.shake()}>
+      <Icon name={icons.radio}/>"Shake"
+    </button>
+    <button
+      data-tip="Look closer"
+      data-tip-keys="F"
+      aria-pressed={session.lens.is_close()}
+      on.click={session.toggle_view()}
+    >
+      <Icon name={icons.tree_pine}/>"Forest"
+    </button>
+    <button class="icon" aria-label="How it works" on.click={@is_explaining = true}>
+      <Icon name={icons.info}/>
+    </button>
+  </div>
+}
+
+view Explanation() {
+  <Dialog aria-label="About the lights" on.close={@is_explaining = false}>
+    <div class="stack">
+      <h2>"Where the lights come from"</h2>
+      <p>
+        "Charged specks spiral along the planet's magnetic lines. Near each pole the field "
+        "tightens and turns them back, so they stay above the air, and make no glow."
+      </p>
+      <p>
+        "A squeeze or a wave tips some onto paths that reach the air, where each collision turns "
+        "one unit of energy into light. Slow, amber specks are spent high up, where the air "
+        "glows red. Fast, blue ones dive on into the green, and the fastest reach a violet hem."
+      </p>
+      <p>"Some dinosaurs wake at a glimmer. Can you wake them all?"</p>
+      <shortcuts.Sheet commands={commands}/>
+      <button class="primary" on.click={@is_explaining = false}>"Close"</button>
+    </div>
+  </Dialog>
+}

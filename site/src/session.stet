@@ -1,0 +1,49 @@
+// The page's state: the world, the camera, and what the viewer is doing to them.
+import shading { Vec2, vec2 }
+import extra/gestures
+import ./lens { Lens }
+import ./pace { step_seconds }
+import ./world { World }
+
+// The world keeps nothing on the GPU, so it outlasts the loss of one.
+pub var world = World(1)
+pub var lens = Lens()
+var pointers = gestures.Pointers()
+
+pub fn step() {
+  @world.step()
+  @lens.step(step_seconds)
+}
+
+pub fn squeeze() { @world.squeeze() }
+
+pub fn shake() { @world.shake() }
+
+pub fn toggle_view() { @lens.toggle() }
+
+fn place_of(event: PointerEvent) -> Vec2 {
+  window = vec2(F32(max(event.width, 1.0)), F32(max(event.height, 1.0)))
+  @lens.point_under(vec2(F32(event.x), F32(event.y)), window)
+}
+
+// One finger works the field. A second lets go of it, and the two pinch to zoom.
+pub fn press(event: PointerEvent) {
+  if event.button != 0 { return }
+  @pointers.press(event)
+  if @pointers.count() == 1 { @world.press(place_of(event)) } else { @world.release() }
+}
+
+pub fn follow(event: PointerEvent) {
+  motion = @pointers.move(event) else return
+  @lens.zoom_by(F32(motion.scale))
+  @world.drag_to(place_of(event))
+}
+
+pub fn let_go(event: PointerEvent) {
+  @pointers.cancel(event)
+  @world.release()
+}
+
+pub fn turn_wheel(event: PointerEvent) {
+  @lens.zoom_by(F32(gestures.wheel(event, always_zooms: true).scale))
+}
