@@ -27,6 +27,7 @@ main > footer {
 }
 h1, .herd { margin: 0 0 0.3rem; color: #eafff4; font: italic 1.3rem/1.2 Georgia, serif; }
 .herd { font-size: 1.1rem; }
+main > header, .ledger { border-radius: 2rem; background: #07081590; box-shadow: 0 0 2rem 1.5rem #07081590; }
 
 .ledger ul {
   display: flex;

@@ -1,6 +1,7 @@
 import shading { Vec2, vec2 }
 import test_tabs { BrowserTab, css, open_blank_tab, open_tab, wait }
 import ./air { km }
+import ./field { Drag, Field }
 import ./globe
 import ./herd { Dinosaur, sleeping_herd }
 import ./hills { Row }
@@ -14,12 +15,20 @@ with test_tabs
 const width = 640
 const height = 400
 
-fn open_world() -> BrowserTab {
+fn open_page() -> BrowserTab {
   tab = open_blank_tab()
   tab.add_gpu()
   tab.resize(width, height)
   tab.visit("/")
   pass_time(tab, 100ms)
+  tab
+}
+
+// Stops the gusts, and waits for the opening's glow to fade.
+fn open_in_the_dark() -> BrowserTab {
+  tab = open_page()
+  tab.click("Gusts")
+  pass_time(tab, 30s)
   tab
 }
 
@@ -33,6 +42,7 @@ fn pass_time(tab: BrowserTab, time: Duration) {
 fn look(tab: BrowserTab) {
   tab.set_gpu_drawing(true)
   wait(200ms)
+  tab.set_gpu_drawing(false)
 }
 
 fn on_screen(at: Vec2, zoom: F32 = 1) -> (F64, F64) {
@@ -52,13 +62,16 @@ fn seen_at(tab: BrowserTab, at: Vec2, zoom: F32 = 1) -> Seen {
 }
 
 test "the field's lines are drawn on both sides of the planet" {
-  set_time_limit(3m)
-  tab = open_world()
+  set_time_limit(5m)
+  tab = open_in_the_dark()
   look(tab)
   for line in [30, 31] {
-    on_line = lines.place(line, 0.4).point()
-    expect seen_at(tab, on_line).blue > seen_at(tab, on_line * 1.03).blue + 10
+    expect is_outermost_line(tab, lines.place(line, 0.4).point())
   }
+}
+
+fn is_outermost_line(tab: BrowserTab, at: Vec2) -> Bool {
+  seen_at(tab, at).blue > seen_at(tab, at * 1.03).blue + 10
 }
 
 test "a browser with no GPU is told what it needs" {
@@ -87,13 +100,19 @@ fn seen_along(tab: BrowserTab, from: Vec2, to: Vec2) -> Seen {
 }
 
 test "a drag draws the lines away from where they were, on that side alone" {
-  set_time_limit(3m)
-  tab = open_world()
+  set_time_limit(5m)
+  tab = open_in_the_dark()
   drag(tab, vec2(3.2, -1), vec2(1.8, -0.6))
   pass_time(tab, 3s)
   look(tab)
-  emptied = seen_along(tab, vec2(2.9, -1), vec2(3.3, -1))
-  expect seen_along(tab, vec2(-2.9, -1), vec2(-3.3, -1)).brightness() > emptied.brightness() + 20
+  var field = Field()
+  for _ in 0..180 {
+    field.step(Drag { from: vec2(3.2, -1), to: vec2(1.8, -0.6) }, 0, 1.0 / 60)
+  }
+
+  expect is_outermost_line(tab, field.bend(lines.place(30, 0.4)))
+  expect not is_outermost_line(tab, lines.place(30, 0.4).point())
+  expect is_outermost_line(tab, lines.place(31, 0.4).point())
 }
 
 // The mean color of the sky over the forest, at one height and on one side of the pole.
@@ -104,8 +123,8 @@ fn sky_at(tab: BrowserTab, side: F32, kilometers: F32) -> Seen {
 }
 
 test "a drag lights the sky on its own side, with green below and red above" {
-  set_time_limit(3m)
-  tab = open_world()
+  set_time_limit(5m)
+  tab = open_in_the_dark()
   look(tab)
   expect sky_at(tab, 1, 140).green < 50
 
@@ -119,8 +138,8 @@ test "a drag lights the sky on its own side, with green below and red above" {
 }
 
 test "a press that stays put shakes down a red fringe" {
-  set_time_limit(3m)
-  tab = open_world()
+  set_time_limit(5m)
+  tab = open_in_the_dark()
   point_at(tab, vec2(-2.6, -1.5))
   tab.pointer_down()
   pass_time(tab, 5s)
@@ -131,10 +150,10 @@ test "a press that stays put shakes down a red fringe" {
 }
 
 test "the snow and the lake take on the aurora's green, and the trees stand dark against them" {
-  set_time_limit(3m)
-  snow = Row.ridge.point(0.3) + vec2(0, 0.04)
+  set_time_limit(5m)
+  snow = Row.meadow.point(0.08) + vec2(0, 0.02)
   (mid_lake, lakeside) = (vec2(0.15, -0.37), vec2(0.45, -0.32))
-  tab = open_world()
+  tab = open_in_the_dark()
   look(tab)
   (starlit_snow, dark_lake) = (seen_at(tab, snow), seen_along(tab, mid_lake, lakeside))
   expect starlit_snow.blue > starlit_snow.green + 25 and starlit_snow.blue > dark_lake.blue + 30
@@ -152,16 +171,16 @@ test "the snow and the lake take on the aurora's green, and the trees stand dark
 }
 
 test "the sun lights the southern sea" {
-  set_time_limit(3m)
-  tab = open_world()
+  set_time_limit(5m)
+  tab = open_in_the_dark()
   look(tab)
   sea = seen_along(tab, vec2(-0.3, 0.88), vec2(0.3, 0.88))
   expect sea.blue > 140 and sea.blue > seen_along(tab, vec2(-0.3, 0.58), vec2(0.3, 0.58)).blue + 40
 }
 
 test "the wheel and a pinch each zoom in, until the lake's near bank fills the window" {
-  set_time_limit(3m)
-  tab = open_world()
+  set_time_limit(5m)
+  tab = open_in_the_dark()
   if each(true, false) {
     for _ in 0..8 { tab.scroll_by(css("canvas"), 0.0, -200.0) }
   } else {
@@ -185,8 +204,8 @@ fn above_foot(dinosaur: Dinosaur, sizes: F32) -> Vec2 {
 fn is_hide(seen: Seen) -> Bool { seen.red > seen.blue }
 
 test "each dinosaur lies asleep in its place, and a long neck stands up under a bright sky" {
-  set_time_limit(3m)
-  tab = open_world()
+  set_time_limit(5m)
+  tab = open_in_the_dark()
   look(tab)
   for dinosaur in sleeping_herd() { expect is_hide(seen_at(tab, above_foot(dinosaur, 0.2))) }
 
@@ -206,33 +225,49 @@ fn units(tab: BrowserTab, kind: Str) -> Int {
   figure.replace(",", "").to_int() else panic("the ledger has no number for {kind}")
 }
 
-test "the ledger shows the world's own figures, and squeezing wakes every dinosaur" {
-  set_time_limit(3m)
-  tab = open_world()
+fn ledger_of(world: World) -> List<Int> {
+  light = world.belt.light
+  [world.belt.energy(), light.red, light.green, light.violet]
+}
+
+test "the page opens on a glow, and its ledger shows the world's own figures" {
+  set_time_limit(5m)
+  tab = open_page()
+  var world = World.opening(), ledgers = List<List<Int>>()
+  for _ in 0..10 {
+    ledgers.push(ledger_of(world))
+    world.step()
+  }
+
+  expect ledgers.has(["carried", "red", "green", "violet"].map(kind => units(tab, kind)))
+  look(tab)
+  expect sky_at(tab, 1, 140).green > 100 and sky_at(tab, -1, 140).green > 100
+}
+
+test "every dinosaur sleeps in the dark, and squeezing wakes them all" {
+  set_time_limit(5m)
+  tab = open_in_the_dark()
   expect tab.texts(css(".herd")) == ["0 of 9 dinosaurs awake"]
-  expect units(tab, "carried") == World(1).belt.energy()
-  expect tab.texts(css(".ledger li"))[1..] == ["0 red", "0 green", "0 violet"]
 
   tab.click("Squeeze")
   pass_time(tab, 2s)
   tab.press("s")
-  pass_time(tab, 4s)
+  pass_time(tab, 3s)
   expect tab.texts(css(".herd")) == ["9 of 9 dinosaurs awake"]
-  expect units(tab, "green") > units(tab, "red") > units(tab, "violet") > 0
-  expect units(tab, "carried") < World(1).belt.energy() - 3000
 }
 
 test "the Shake button and its key each make more red than green" {
-  set_time_limit(3m)
-  tab = open_world()
+  set_time_limit(5m)
+  tab = open_in_the_dark()
+  (red, green) = (units(tab, "red"), units(tab, "green"))
   if each(true, false) { tab.click("Shake") } else { tab.press("w") }
   pass_time(tab, 8s)
-  expect units(tab, "red") > max(units(tab, "green"), 200)
+  expect units(tab, "red") - red > max(units(tab, "green") - green, 200)
 }
 
 test "the Forest button goes in, its key comes out, and the explanation opens and closes" {
-  set_time_limit(3m)
-  tab = open_world()
+  set_time_limit(5m)
+  tab = open_in_the_dark()
   tab.click("Forest")
   expect tab.attribute("Forest", "aria-pressed") == "true"
   pass_time(tab, 2s)

@@ -7,8 +7,9 @@ import ./speck { line_count }
 
 pub type Species = long_neck | crested | horned | hunter | runner
 
-// How long one stays up after the sky has dimmed.
-const wakeful_seconds = 5.0
+// How long one stays up once the sky has dimmed and it has walked home.
+const wakeful_seconds = 4.0
+const close_enough = 0.01
 
 // It strays no farther than this from its home.
 pub const range = 0.12
@@ -43,7 +44,7 @@ pub fn sleeping_herd() -> List<Dinosaur> {
     Dinosaur(:long_neck, :skyline, 0.33, 0.38, 20),
     Dinosaur(:crested, :ridge, 0.22, 0.03, 16),
     Dinosaur(:crested, :shore, 0.25, -0.36, 24),
-    Dinosaur(:hunter, :shore, 0.27, 0.34, 60),
+    Dinosaur(:hunter, :shore, 0.27, 0.34, 75),
     Dinosaur(:horned, :meadow, 0.3, -0.33, 35),
     Dinosaur(:horned, :meadow, 0.22, 0.36, 9),
     Dinosaur(:runner, :coast, 0.16, -0.4, 4),
@@ -59,25 +60,30 @@ pub fn Dinosaur.foot(self) -> Vec2 { @row.point(@along) - @row.up(@along) * @row
 pub fn Dinosaur.step(edit self, glow: Glow, seconds: F32, edit rng: Rng) {
   (left, right) = (brightness_over(@along - 0.2, glow), brightness_over(@along + 0.2, glow))
   is_dazzled = max(left, right) > @wakes_at
-  @awake_for = if is_dazzled { wakeful_seconds } else { max(@awake_for - seconds, 0) }
+  is_home = abs(@home - @along) <= close_enough
+  if is_dazzled {
+    @awake_for = wakeful_seconds
+  } else if is_home {
+    @awake_for = max(@awake_for - seconds, 0)
+  }
 
-  if not @is_awake() {
-    @goal = @along
+  if not is_dazzled {
+    @goal = @home
   } else if rng.chance(F64(seconds) / 5.0) {
     toward_light = sign(right - left) * 0.5
     @goal = @home + range * clamp(toward_light + F32(rng.float()) * 2 - 1, -1, 1)
   }
 
-  is_walking = abs(@goal - @along) > 0.01 and @standing > 0.9
+  is_walking = abs(@goal - @along) > close_enough and @standing > 0.9
   ease(edit @standing, @is_awake(), 1.6 * seconds)
   ease(edit @gazing, is_dazzled and not is_walking, 1.5 * seconds)
   ease(edit @walking, is_walking, 5 * seconds)
   @walk(is_walking, seconds)
 }
 
-// It turns to face its goal before it sets off.
+// It turns to face its goal before it sets off, and rests facing the others.
 fn Dinosaur.walk(edit self, is_walking: Bool, seconds: F32) {
-  way: F32 = if (if is_walking { @goal > @along } else { @facing > 0 }) { 1 } else { -1 }
+  way = if is_walking { sign(@goal - @along) } else { -sign(@home) }
   @facing = clamp(@facing + way * 7 * seconds, -1, 1)
   if is_walking and @facing == way {
     distance = seconds * (if @species == :runner { 0.12 } else { 0.055 })

@@ -10,13 +10,15 @@ fn watch(edit dinosaur: Dinosaur, glow: Glow, seconds: Int) {
 
 fn light_sleeper() -> Dinosaur { Dinosaur(:runner, :coast, 0.15, 0.4, 1) }
 
-test "a glow overhead wakes a dinosaur, and it lies down again in the dark" {
+test "a glow overhead wakes a dinosaur, and it goes home to lie down in the dark" {
   var dinosaur = light_sleeper()
-  watch(edit dinosaur, glow_of(16, :north, 30), 3)
+  watch(edit dinosaur, glow_of(16, :north, 30), 20)
+  expect dinosaur.along != dinosaur.home
   expect dinosaur.is_awake() and dinosaur.standing > 0.9
 
   watch(edit dinosaur, Glow(), 10)
   expect not dinosaur.is_awake() and dinosaur.standing < 0.01 and dinosaur.gazing < 0.01
+  expect abs(dinosaur.along - dinosaur.home) <= 0.01
 }
 
 test "it sleeps through a glow that's faint, across the forest, or over the other pole" {

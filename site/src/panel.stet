@@ -5,11 +5,12 @@ import widgets/shortcuts { Command }
 import widgets/tooltips { Tooltips }
 import ./session
 
-type Action = squeeze | shake | toggle_view | explain
+type Action = squeeze | shake | toggle_wind | toggle_view | explain
 
 const commands: List<Command<Action>> = [
   Command { id: :squeeze, label: "Squeeze the field", keys: "s" },
   Command { id: :shake, label: "Shake it with waves", keys: "w" },
+  Command { id: :toggle_wind, label: "Stop or start the sun's gusts", keys: "g" },
   Command { id: :toggle_view, label: "Visit the forest, or leave it", keys: "f" },
   Command { id: :explain, label: "How it works", keys: "?" },
 ]
@@ -22,6 +23,7 @@ pub fn hear_key(event: KeyEvent) {
   match chosen {
     :squeeze => session.squeeze()
     :shake => session.shake()
+    :toggle_wind => session.toggle_wind()
     :toggle_view => session.toggle_view()
     :explain => @is_explaining = true
   }
@@ -62,6 +64,14 @@ view Controls() {
     </button>
     <button data-tip="Spill slow specks, for red" data-tip-keys="W" on.click={session.shake()}>
       <Icon name={icons.radio}/>"Shake"
+    </button>
+    <button
+      data-tip="Let the solar wind light the sky"
+      data-tip-keys="G"
+      aria-pressed={session.world.wind.is_on}
+      on.click={session.toggle_wind()}
+    >
+      <Icon name={icons.wind}/>"Gusts"
     </button>
     <button
       data-tip="Look closer"

@@ -27,6 +27,7 @@ pub fn draw(world: World, lens: Lens, canvas: HTMLCanvasElement) {
     camera,
     pixel: camera.size.y / F32(height),
     time: world.time(),
+    gust: world.wind.pressure(),
     left_light: shed_by(world.glow.overhead(0, line_count / 2)),
     right_light: shed_by(world.glow.overhead(line_count / 2, line_count / 2)),
   }

@@ -6,7 +6,7 @@ import ./pace { step_seconds }
 import ./world { World }
 
 // The world keeps nothing on the GPU, so it outlasts the loss of one.
-pub var world = World(1)
+pub var world = World.opening()
 pub var lens = Lens()
 var pointers = gestures.Pointers()
 
@@ -18,6 +18,8 @@ pub fn step() {
 pub fn squeeze() { @world.squeeze() }
 
 pub fn shake() { @world.shake() }
+
+pub fn toggle_wind() { @world.toggle_wind() }
 
 pub fn toggle_view() { @lens.toggle() }
 

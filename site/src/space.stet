@@ -9,7 +9,22 @@ pub fn color_at(at: Vec2, stage: Stage) -> Rgb {
   starlight = (stars(at, 5, stage) + stars(at, 17, stage) * 0.2) * smoothstep(0, 0.6, height)
   glare = rgb(1.6, 0.5, 0.2) * exp(-((at - vec2(0, 2)) * vec2(0.6, 1)).length() * 4)
   mist = stage.aurora_light(at) * (0.22 * exp(-height * 6))
-  nebula(at) + starlight + glare + mist + air_color(height, at.y / max(place.radius, 1))
+  nebula(at)
+    + starlight
+    + glare
+    + solar_wind(at, stage)
+    + mist
+    + air_color(height, at.y / max(place.radius, 1))
+}
+
+// A gust streams up from the sun, and parts around the field.
+fn solar_wind(at: Vec2, stage: Stage) -> Rgb {
+  outside = ((at - vec2(0, -0.9)) / vec2(3.5, 2.5)).length_squared()
+  stream = at.x * (1 - 0.8 / max(outside, 0.5))
+  streaks = noise(vec2(stream * 22, at.y * 0.7 + stage.time * 1.6)).powi(5)
+  rgb(0.5, 0.2, 0.1) * (
+    min(stage.gust * 1.5, 0.2) * streaks * smoothstep(0.95, 1.4, outside) * smoothstep(-5, 2, at.y)
+  )
 }
 
 fn nebula(at: Vec2) -> Rgb {

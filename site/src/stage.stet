@@ -1,9 +1,16 @@
 // What every shader needs to know about the moment that's being drawn.
 import shading { Camera2d, Rgb, Vec2, rgb, saturate, smoothstep, vec2 }
 
-// `pixel` is the size of one of the screen's pixels, in the world's units. The two lights are what
-// the aurora sheds on each side of the forest.
-pub data Stage { camera: Camera2d, pixel: F32, time: F32, left_light: Rgb, right_light: Rgb }
+// `pixel` is the size of one of the screen's pixels, in the world's units, and `gust` is the solar
+// wind's pressure. The two lights are what the aurora sheds on each side of the forest.
+pub data Stage {
+  camera: Camera2d,
+  pixel: F32,
+  time: F32,
+  gust: F32,
+  left_light: Rgb,
+  right_light: Rgb,
+}
 
 pub fn Stage.aurora_light(self, at: Vec2) -> Rgb {
   @left_light.mix(@right_light, smoothstep(-0.9, 0.9, at.x)) * smoothstep(0.8, -1, at.y)

@@ -9,6 +9,7 @@ import ./herd { Dinosaur, sleeping_herd }
 import ./pace { step_seconds, steps_per_second }
 import ./spill
 import ./sun
+import ./wind { Wind }
 
 const squeeze_seconds = 2.2
 
@@ -17,6 +18,7 @@ pub type World {
   pub readonly field: Field = Field(),
   pub readonly glow: Glow = Glow(),
   pub readonly herd: List<Dinosaur> = sleeping_herd(),
+  pub readonly wind: Wind = Wind(),
   hand: Hand = Hand(),
   squeeze_left: F32 = 0,
   steps: Int = 0,
@@ -27,6 +29,13 @@ pub fn World.new(seed: Int) -> World {
   var rng = random.new(seed)
   belt = sun.full_belt(edit rng)
   World { belt, rng }
+}
+
+// The world as a visitor first sees it, partway through its first gust.
+pub fn World.opening() -> World {
+  var world = World(1)
+  for _ in 0..6 * steps_per_second { world.step() }
+  world
 }
 
 // Seconds for the shaders. They start again each hour, before an F32 gets too coarse for them.
@@ -47,11 +56,14 @@ pub fn World.shake(edit self) {
   @field.send_wave(vec2(2.2, -1.7))
 }
 
+pub fn World.toggle_wind(edit self) { @wind.toggle() }
+
 pub fn World.step(edit self) {
   @steps += 1
   @hand.step(edit @field, step_seconds)
   @squeeze_left = max(@squeeze_left - step_seconds, 0)
-  @field.step(@hand.drag, if @squeeze_left > 0 { 0.8 } else { 0 }, step_seconds)
+  @wind.step(step_seconds, edit @rng)
+  @field.step(@hand.drag, if @squeeze_left > 0 { 0.8 } else { @wind.pressure() }, step_seconds)
   spill.tip_some(edit @belt, @field, step_seconds, edit @rng)
   @glow.step(@belt.step(), step_seconds)
   sun.refill(edit @belt, edit @rng)
