@@ -9,6 +9,7 @@ import ./lens { Lens, forest_zoom }
 import ./lines
 import ./trees
 import ./world { World }
+import ./nest { Nest }
 
 with test_tabs
 
@@ -225,21 +226,23 @@ fn units(tab: BrowserTab, kind: Str) -> Int {
   figure.replace(",", "").to_int() else panic("the ledger has no number for {kind}")
 }
 
-fn ledger_of(world: World) -> List<Int> {
-  light = world.belt.light
-  [world.belt.energy(), light.red, light.green, light.violet]
+// A copy of the world on a page that has just opened, which is found by the figures in its ledger.
+fn twin_of(tab: BrowserTab) -> World {
+  shown = ["carried", "red", "green", "violet"].map(kind => units(tab, kind))
+  var world = World.opening()
+  for _ in 0..30 {
+    light = world.belt.light
+    if shown == [world.belt.energy(), light.red, light.green, light.violet] { return world }
+    world.step()
+  }
+
+  panic("the ledger doesn't show the world's figures")
 }
 
 test "the page opens on a glow, and its ledger shows the world's own figures" {
   set_time_limit(5m)
   tab = open_page()
-  var world = World.opening(), ledgers = List<List<Int>>()
-  for _ in 0..10 {
-    ledgers.push(ledger_of(world))
-    world.step()
-  }
-
-  expect ledgers.has(["carried", "red", "green", "violet"].map(kind => units(tab, kind)))
+  expect units(tab, "green") == twin_of(tab).belt.light.green > 0
   look(tab)
   expect sky_at(tab, 1, 140).green > 100 and sky_at(tab, -1, 140).green > 100
 }
@@ -281,4 +284,28 @@ test "the Forest button goes in, its key comes out, and the explanation opens an
   expect tab.is_visible("Where the lights come from")
   tab.click("Close")
   expect not tab.is_visible("Where the lights come from")
+}
+
+test "the eggs lie in their nest until enough light has hatched them all" {
+  set_time_limit(5m)
+  tab = open_page()
+  look(tab)
+  shells = Nest().shells()
+  for shell in shells { expect seen_at(tab, shell.center).red > 140 }
+  wanted = twin_of(tab).nest.light_wanted() else panic("the nest is empty")
+  expect tab.texts(css(".nest")) == ["An egg hatches in {wanted.with_commas()} more flashes."]
+
+  for _ in 0..30 {
+    tab.press("s")
+    pass_time(tab, 3s)
+  }
+
+  tab.press("g")
+  pass_time(tab, 40s)
+  expect tab.texts(css(".nest")) == ["Every egg has hatched."]
+  expect tab.texts(css(".herd")) == ["0 of 12 dinosaurs awake"]
+  look(tab)
+  for shell in shells {
+    expect not is_hide(seen_at(tab, shell.center - vec2(0, 0.02)))
+  }
 }

@@ -4,8 +4,8 @@ import shading { Vec2, exp, sin, smoothstep }
 import ./globe { Polar }
 
 const wave_count = 6
-const wave_seconds = 2.6
-const wave_speed = 1.2
+const wave_seconds = 3.0
+const wave_speed = 1.5
 const longest_pull = 2.2
 
 // Something that follows its goal, and wobbles before it settles.

@@ -37,8 +37,8 @@ test "a wave spreads as a ring, and dies away" {
   var field = Field()
   field.send_wave(vec2(2, 0))
   settle(edit field, none, steps: 60)
-  expect field.shaking(vec2(3.2, 0)) > 0.5 and field.shaking(vec2(2, 0)) < 0.001
+  expect field.shaking(vec2(3.5, 0)) > 0.5 and field.shaking(vec2(2, 0)) < 0.001
 
   settle(edit field, none)
-  expect field.shaking(vec2(5.1, 0)) == 0
+  expect field.shaking(vec2(6.5, 0)) == 0
 }

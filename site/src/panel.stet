@@ -48,6 +48,13 @@ view Ledger() {
 
   <div class="ledger">
     <p class="herd">"{@awake} of {session.world.herd.size} dinosaurs awake"</p>
+    <p class="nest">
+      if session.world.nest.light_wanted() is some(wanted) {
+        "An egg hatches in {wanted.with_commas()} more flashes."
+      } else {
+        "Every egg has hatched."
+      }
+    </p>
     <ul aria-label="Units of energy">
       <li class="carried">"{session.world.belt.energy().with_commas()} in the field"</li>
       <li class="red">"{@light.red.with_commas()} red"</li>
@@ -100,7 +107,7 @@ view Explanation() {
         "one unit of energy into light. Slow, amber specks are spent high up, where the air "
         "glows red. Fast, blue ones dive on into the green, and the fastest reach a violet hem."
       </p>
-      <p>"Some dinosaurs wake at a glimmer. Can you wake them all?"</p>
+      <p>"Some dinosaurs wake at a glimmer. Can you wake them all, and hatch their eggs?"</p>
       <shortcuts.Sheet commands={commands}/>
       <button class="primary" on.click={@is_explaining = false}>"Close"</button>
     </div>

@@ -83,6 +83,13 @@ fn draw_land(edit pass: RenderPass, world: World, sky: Texture, stage: Stage) {
     )
     figures.draw(edit pass, world.herd.filter(dinosaur => dinosaur.row == row), stage)
   }
+
+  pass.draw_quads(
+    gpu.Buffer.of(world.nest.shells()),
+    :alpha,
+    shell => shell.quad(),
+    (pixel, shell) => shell.color_at(pixel.position_2d(), stage),
+  )
 }
 
 fn show(take frame: Frame, scene: Texture, stage: Stage) {

@@ -6,18 +6,21 @@ import ./field { Field }
 import ./glow { Glow }
 import ./hand { Hand }
 import ./herd { Dinosaur, sleeping_herd }
+import ./nest { Nest }
 import ./pace { step_seconds, steps_per_second }
 import ./spill
 import ./sun
 import ./wind { Wind }
 
 const squeeze_seconds = 2.2
+const squeeze_pressure: F32 = 0.8
 
 pub type World {
   pub readonly belt: Belt,
   pub readonly field: Field = Field(),
   pub readonly glow: Glow = Glow(),
   pub readonly herd: List<Dinosaur> = sleeping_herd(),
+  pub readonly nest: Nest = Nest(),
   pub readonly wind: Wind = Wind(),
   hand: Hand = Hand(),
   squeeze_left: F32 = 0,
@@ -60,12 +63,20 @@ pub fn World.toggle_wind(edit self) { @wind.toggle() }
 
 pub fn World.step(edit self) {
   @steps += 1
-  @hand.step(edit @field, step_seconds)
-  @squeeze_left = max(@squeeze_left - step_seconds, 0)
-  @wind.step(step_seconds, edit @rng)
-  @field.step(@hand.drag, if @squeeze_left > 0 { 0.8 } else { @wind.pressure() }, step_seconds)
+  @disturb_field()
   spill.tip_some(edit @belt, @field, step_seconds, edit @rng)
-  @glow.step(@belt.step(), step_seconds)
+  flashes = @belt.step()
   sun.refill(edit @belt, edit @rng)
+
+  @glow.step(flashes, step_seconds)
+  if @nest.bask(flashes) is some(hatchling) { @herd.push(hatchling) }
   for edit dinosaur in @herd { dinosaur.step(@glow, step_seconds, edit @rng) }
+}
+
+fn World.disturb_field(edit self) {
+  @hand.step(edit @field, step_seconds)
+  @wind.step(step_seconds, edit @rng)
+  @squeeze_left = max(@squeeze_left - step_seconds, 0)
+  pressure = if @squeeze_left > 0 { squeeze_pressure } else { @wind.pressure() }
+  @field.step(@hand.drag, pressure, step_seconds)
 }

@@ -57,3 +57,15 @@ test "the solar wind keeps lighting the sky when nobody touches it" {
     expect world.belt.light.green > before + 1000
   }
 }
+
+test "a minute of squeezing doesn't leave the belt short of fast specks for good" {
+  set_time_limit(2m)
+  var world = calm_world(1)
+  for _ in 0..30 {
+    world.squeeze()
+    run_for(edit world, 2)
+  }
+
+  run_for(edit world, 40)
+  expect world.belt.specks.count(speck => not speck.is_slow()) > capacity / 2 - 20
+}
