@@ -1,66 +1,21 @@
-import shading { Vec2, vec2 }
-import test_tabs { BrowserTab, css, open_blank_tab, open_tab, wait }
+import math { tau }
+import shading { Vec2, direction, vec2 }
+import test_tabs { BrowserTab, css, open_tab }
 import ./air { km }
 import ./field { Drag, Field }
 import ./globe
 import ./herd { Dinosaur, sleeping_herd }
 import ./hills { Row }
-import ./lens { Lens, forest_zoom }
+import ./lens { forest_zoom }
 import ./lines
-import ./trees
-import ./world { World }
 import ./nest { Nest }
+import ./trees
+import ./viewer {
+  Seen, drag, look, open_in_the_dark, open_page, pass_time, point_at, seen_along, seen_at, sky_at,
+  twin_of, units,
+}
 
 with test_tabs
-
-const width = 640
-const height = 400
-
-fn open_page() -> BrowserTab {
-  tab = open_blank_tab()
-  tab.add_gpu()
-  tab.resize(width, height)
-  tab.visit("/")
-  pass_time(tab, 100ms)
-  tab
-}
-
-// Stops the gusts, and waits for the opening's glow to fade.
-fn open_in_the_dark() -> BrowserTab {
-  tab = open_page()
-  tab.click("Gusts")
-  pass_time(tab, 30s)
-  tab
-}
-
-// The test's GPU is slow, so time passes unseen, and `look` draws only the frames that are read.
-fn pass_time(tab: BrowserTab, time: Duration) {
-  tab.set_gpu_drawing(false)
-  tab.set_frame_rate(10)
-  wait(time)
-}
-
-fn look(tab: BrowserTab) {
-  tab.set_gpu_drawing(true)
-  wait(200ms)
-  tab.set_gpu_drawing(false)
-}
-
-fn on_screen(at: Vec2, zoom: F32 = 1) -> (F64, F64) {
-  camera = Lens(zoom: zoom).camera(vec2(width, height))
-  pixel = (at - camera.top_left) / camera.size * vec2(width, height)
-  (F64(pixel.x), F64(pixel.y))
-}
-
-data Seen { red: Int, green: Int, blue: Int }
-
-fn Seen.brightness(self) -> Int { @red + @green + @blue }
-
-fn seen_at(tab: BrowserTab, at: Vec2, zoom: F32 = 1) -> Seen {
-  (x, y) = on_screen(at, zoom: zoom)
-  color = tab.color_at(css("canvas"), x, y)
-  Seen { red: color.r, green: color.g, blue: color.b }
-}
 
 test "the field's lines are drawn on both sides of the planet" {
   set_time_limit(5m)
@@ -79,27 +34,6 @@ test "a browser with no GPU is told what it needs" {
   expect open_tab("/").is_visible("This page needs WebGPU.")
 }
 
-fn point_at(tab: BrowserTab, at: Vec2) {
-  (x, y) = on_screen(at)
-  tab.point_at(css("canvas"), x, y)
-}
-
-fn drag(tab: BrowserTab, from: Vec2, to: Vec2) {
-  point_at(tab, from)
-  tab.pointer_down()
-  point_at(tab, to)
-}
-
-// The mean color of several points in a row, since any one may fall on a star or between two rays.
-fn seen_along(tab: BrowserTab, from: Vec2, to: Vec2) -> Seen {
-  row = List.filled_by(12, k => seen_at(tab, from.mix(to, F32(k) / 11)))
-  Seen {
-    red: row.sum(seen => seen.red) / 12,
-    green: row.sum(seen => seen.green) / 12,
-    blue: row.sum(seen => seen.blue) / 12,
-  }
-}
-
 test "a drag draws the lines away from where they were, on that side alone" {
   set_time_limit(5m)
   tab = open_in_the_dark()
@@ -114,13 +48,6 @@ test "a drag draws the lines away from where they were, on that side alone" {
   expect is_outermost_line(tab, field.bend(lines.place(30, 0.4)))
   expect not is_outermost_line(tab, lines.place(30, 0.4).point())
   expect is_outermost_line(tab, lines.place(31, 0.4).point())
-}
-
-// The mean color of the sky over the forest, at one height and on one side of the pole.
-fn sky_at(tab: BrowserTab, side: F32, kilometers: F32) -> Seen {
-  (near, far) =
-    (globe.in_air(0.1 * side, kilometers * km), globe.in_air(0.55 * side, kilometers * km))
-  seen_along(tab, near.point(), far.point())
 }
 
 test "a drag lights the sky on its own side, with green below and red above" {
@@ -220,25 +147,6 @@ test "each dinosaur lies asleep in its place, and a long neck stands up under a 
   expect is_hide(seen_at(tab, back))
 }
 
-// The ledger's figure that has this class, such as "red".
-fn units(tab: BrowserTab, kind: Str) -> Int {
-  (figure, _) = tab.texts(css(".ledger .{kind}"))[0].cut(' ')
-  figure.replace(",", "").to_int() else panic("the ledger has no number for {kind}")
-}
-
-// A copy of the world on a page that has just opened, which is found by the figures in its ledger.
-fn twin_of(tab: BrowserTab) -> World {
-  shown = ["carried", "red", "green", "violet"].map(kind => units(tab, kind))
-  var world = World.opening()
-  for _ in 0..30 {
-    light = world.belt.light
-    if shown == [world.belt.energy(), light.red, light.green, light.violet] { return world }
-    world.step()
-  }
-
-  panic("the ledger doesn't show the world's figures")
-}
-
 test "the page opens on a glow, and its ledger shows the world's own figures" {
   set_time_limit(5m)
   tab = open_page()
@@ -308,4 +216,49 @@ test "the eggs lie in their nest until enough light has hatched them all" {
   for shell in shells {
     expect not is_hide(seen_at(tab, shell.center - vec2(0, 0.02)))
   }
+}
+
+test "tipped specks circle their lines, the slow ones in amber and the fast ones in blue" {
+  set_time_limit(5m)
+  tab = open_page()
+  look(tab)
+  world = twin_of(tab)
+  for is_slow in [true, false] {
+    tipped =
+      world.belt.specks.filter(speck => speck.is_slow() == is_slow and not speck.is_trapped())
+    places = tipped.map(speck => lines.place(speck.route.line, lines.progress(speck)))
+    center =
+      world.field.bend(places.max_by(place => place.clearance()) else panic("none is tipped"))
+    ring = List.filled_by(16, k => seen_at(tab, center + direction(F32(k) / 16 * tau) * 0.042))
+    head = ring.max_by(seen => seen.red + seen.blue) else panic("the ring is empty")
+    expect max(head.red, head.blue) > 180 and (head.red > head.blue) == is_slow
+  }
+}
+
+test "a collision glints where it happened, and the southern air glows too" {
+  set_time_limit(5m)
+  tab = open_page()
+  look(tab)
+
+  // The curtains have faded out this high up, and the speck has moved on.
+  sparks = twin_of(tab).glow.sparks.filter(spark => 0.08 < spark.age < 0.25)
+  flashes = sparks.map(spark => spark.flash).filter(flash => flash.pole == :north)
+  highest = flashes.max_by(flash => flash.height) else panic("there are no sparks")
+  bearing = lines.bearing_on_cap(:north, lines.across(highest.line))
+  glint = seen_at(tab, globe.in_air(bearing, F32(highest.height)).point())
+  expect glint.red > 130 and glint.red > glint.green
+
+  south = List.filled_by(9, k => seen_at(tab, globe.in_air(2.74 + F32(k) / 10, 150 * km).point()))
+  expect south.count(seen => seen.green > seen.blue) > 4
+}
+
+test "the world is drawn again after the GPU has been lost, and hasn't started over" {
+  set_time_limit(5m)
+  tab = open_page()
+  pass_time(tab, 8s)
+  green = units(tab, "green")
+  tab.lose_gpu(missing_for: 1s)
+  pass_time(tab, 3s)
+  look(tab)
+  expect seen_at(tab, vec2(0, 0.9)).blue > 140 and units(tab, "green") >= green
 }

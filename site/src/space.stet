@@ -7,14 +7,19 @@ pub fn color_at(at: Vec2, stage: Stage) -> Rgb {
   place = Polar.of(at)
   height = max(place.radius - 1, 0) / globe.air_depth(place.bearing)
   starlight = (stars(at, 5, stage) + stars(at, 17, stage) * 0.2) * smoothstep(0, 0.6, height)
-  glare = rgb(1.6, 0.5, 0.2) * exp(-((at - vec2(0, 2)) * vec2(0.6, 1)).length() * 4)
   mist = stage.aurora_light(at) * (0.22 * exp(-height * 6))
   nebula(at)
     + starlight
-    + glare
+    + sun(at, stage)
     + solar_wind(at, stage)
     + mist
     + air_color(height, at.y / max(place.radius, 1))
+}
+
+// Only a tall window shows the sun itself. A wide one has just its glare.
+fn sun(at: Vec2, stage: Stage) -> Rgb {
+  distance = (at - vec2(0, 2.05)).length() - 0.2
+  rgb(0.8, 0.25, 0.1) * exp(-max(distance, 0) * 4) + rgb(3, 2, 0.7) * stage.coverage(distance)
 }
 
 // A gust streams up from the sun, and parts around the field.
@@ -40,7 +45,9 @@ fn stars(at: Vec2, cells_per_unit: F32, stage: Stage) -> Rgb {
   distance = (at - center).length() / max(stage.pixel * 0.8, 0.003)
   twinkle = 0.8 + 0.2 * sin(stage.time * 2 + center.x * 90)
   tint = rgb(0.6, 0.75, 1).mix(rgb(1, 0.8, 0.6), random(seed + 2))
-  tint * (random(seed + 3).powi(12) * twinkle * exp(-distance * distance))
+  tint * (
+    random(seed + 3).powi(12) * twinkle * exp(-distance * distance) * min(0.006 / stage.pixel, 1)
+  )
 }
 
 // The height runs from 0 on the ground to 1 at the top of the air, where there's a faint rim to

@@ -1,0 +1,103 @@
+// What the page tests share: opening the world, touching it, and reading its picture and its
+// ledger.
+import shading { Vec2, vec2 }
+import test_tabs { BrowserTab, css, open_blank_tab, wait }
+import ./air { km }
+import ./globe
+import ./lens { Lens }
+import ./world { World }
+
+const width = 640
+const height = 400
+
+pub fn open_page() -> BrowserTab {
+  tab = open_blank_tab()
+  tab.add_gpu()
+  tab.resize(width, height)
+  tab.visit("/")
+  pass_time(tab, 100ms)
+  tab
+}
+
+// Stops the gusts, and waits for the opening's glow to fade.
+pub fn open_in_the_dark() -> BrowserTab {
+  tab = open_page()
+  tab.click("Gusts")
+  pass_time(tab, 30s)
+  tab
+}
+
+// The test's GPU is slow, so time passes unseen, and `look` draws only the frames that are read.
+pub fn pass_time(tab: BrowserTab, time: Duration) {
+  tab.set_gpu_drawing(false)
+  tab.set_frame_rate(10)
+  wait(time)
+}
+
+pub fn look(tab: BrowserTab) {
+  tab.set_gpu_drawing(true)
+  wait(200ms)
+  tab.set_gpu_drawing(false)
+}
+
+fn on_screen(at: Vec2, zoom: F32 = 1) -> (F64, F64) {
+  camera = Lens(zoom: zoom).camera(vec2(width, height))
+  pixel = (at - camera.top_left) / camera.size * vec2(width, height)
+  (F64(pixel.x), F64(pixel.y))
+}
+
+pub data Seen { red: Int, green: Int, blue: Int }
+
+pub fn seen_at(tab: BrowserTab, at: Vec2, zoom: F32 = 1) -> Seen {
+  (x, y) = on_screen(at, zoom: zoom)
+  color = tab.color_at(css("canvas"), x, y)
+  Seen { red: color.r, green: color.g, blue: color.b }
+}
+
+pub fn point_at(tab: BrowserTab, at: Vec2) {
+  (x, y) = on_screen(at)
+  tab.point_at(css("canvas"), x, y)
+}
+
+pub fn drag(tab: BrowserTab, from: Vec2, to: Vec2) {
+  point_at(tab, from)
+  tab.pointer_down()
+  point_at(tab, to)
+}
+
+// The mean color of several points in a row, since any one may fall on a star or between two rays.
+pub fn seen_along(tab: BrowserTab, from: Vec2, to: Vec2) -> Seen {
+  row = List.filled_by(12, k => seen_at(tab, from.mix(to, F32(k) / 11)))
+  Seen {
+    red: row.sum(seen => seen.red) / 12,
+    green: row.sum(seen => seen.green) / 12,
+    blue: row.sum(seen => seen.blue) / 12,
+  }
+}
+
+// The mean color of the sky over the forest, at one height and on one side of the pole. It keeps
+// clear of the pole itself, where the light of the two sides mixes.
+pub fn sky_at(tab: BrowserTab, side: F32, kilometers: F32) -> Seen {
+  (near, far) =
+    (globe.in_air(0.22 * side, kilometers * km), globe.in_air(0.62 * side, kilometers * km))
+  seen_along(tab, near.point(), far.point())
+}
+
+// The ledger's figure that has this class, such as "red".
+pub fn units(tab: BrowserTab, kind: Str) -> Int {
+  (figure, _) = tab.texts(css(".ledger .{kind}"))[0].cut(' ')
+  figure.replace(",", "").to_int() else panic("the ledger has no number for {kind}")
+}
+
+// A copy of the world on a page that has just opened, which is found by the figures in its ledger.
+pub fn twin_of(tab: BrowserTab) -> World {
+  shown = ["carried", "red", "green", "violet"].map(kind => units(tab, kind))
+  var world = World.opening()
+  for _ in 0..30 {
+    light = world.belt.light
+    if shown == [world.belt.energy(), light.red, light.green, light.violet] { return world }
+    world.step()
+  }
+
+  panic("the ledger doesn't show the world's figures")
+}
