@@ -38,7 +38,7 @@ task play {
       unspent -= step_seconds
     }
 
-    graphics.resize_to_display(canvas)
+    graphics.resize_to_display(canvas, most_pixels: 3_000_000)
     picture.draw(session.world, session.lens, canvas)
   }
 }

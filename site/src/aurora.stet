@@ -1,11 +1,12 @@
 // Draws the air's glow as folded curtains of rays. A ray has no light of its own: it shows the
-// glow that's at its foot's line, at each height, and so it's dark wherever no speck has collided.
+// glow that's at its foot's line, at each height, and so it's dark unless specks have collided
+// nearby.
 import gpu
 import graphics { Fragment, Frame, RenderPass, Texture }
 import shading { Quad, Rgb, Vec2, cos, exp, floor, noise, sin, smoothstep, transparent, vec2 }
 import ./air { km }
 import ./globe
-import ./glow { Cell, Glow, Light, Spark, band_count, cell_index, one_unit, spark_seconds }
+import ./glow { Cell, Light, Spark, band_count, cell_index, one_unit, spark_seconds }
 import ./lines
 import ./speck { Pole, line_count }
 import ./stage { Stage }
@@ -26,6 +27,7 @@ pub fn smooth(edit frame: Frame, cells: gpu.Buffer<Cell>, pole: Pole) -> Texture
   }))
 }
 
+// Blurs the seven columns and nine bands of cells around a point, with weights that add up to 1.
 fn light_near(cells: gpu.Buffer<Cell>, pole: Pole, at: Vec2) -> Light {
   var sum = Light {}
   for k in 0..63 {

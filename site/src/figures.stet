@@ -1,9 +1,7 @@
 // Draws the dinosaurs, by wrapping a hide around each one's bones.
 import gpu
 import graphics { RenderPass }
-import shading {
-  Quad, Rgb, Rgba, Vec2, abs, fract, gray, rgb, saturate, sign, sin, smoothstep, vec2,
-}
+import shading { Quad, Rgb, Rgba, Vec2, abs, fract, gray, rgb, saturate, sin, smoothstep, vec2 }
 import ./herd { Dinosaur, Species }
 import ./skeleton { Bone, Skeleton }
 import ./stage { Stage }

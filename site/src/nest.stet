@@ -1,5 +1,5 @@
 // Three eggs, which hatch one by one as light is shed over the forest.
-import shading { Quad, Rgba, Vec2, exp, noise, rgb, sin, smoothstep, vec2 }
+import shading { Quad, Rgba, Vec2, noise, rgb, sin, smoothstep, vec2 }
 import ./herd { Dinosaur, Species }
 import ./hills { Row }
 import ./speck { Flash }

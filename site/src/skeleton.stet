@@ -1,7 +1,7 @@
 // Poses a dinosaur as a list of tapering bones. Lengths are in the animal's own size, with x
 // running forward from its hips and y running up from the ground.
 import math { pi }
-import shading { Vec2, abs, cos, direction, mix, saturate, sin, vec2 }
+import shading { Vec2, cos, direction, mix, saturate, sin, vec2 }
 import ./herd { Dinosaur, Species }
 
 pub data Bone { from: Vec2, to: Vec2, from_radius: F32, to_radius: F32 }

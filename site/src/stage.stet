@@ -1,5 +1,5 @@
 // What every shader needs to know about the moment that's being drawn.
-import shading { Camera2d, Rgb, Vec2, rgb, saturate, smoothstep, vec2 }
+import shading { Camera2d, Rgb, Vec2, rgb, saturate, smoothstep }
 
 // `pixel` is the size of one of the screen's pixels, in the world's units, and `gust` is the solar
 // wind's pressure. The two lights are what the aurora sheds on each side of the forest.

@@ -2,9 +2,7 @@
 import gpu
 import graphics { Grid, RenderPass }
 import math { pi }
-import shading {
-  Quad, Rgb, Vec2, Vec4, abs, cos, exp, mix, random, rgb, saturate, sin, smoothstep, sqrt, vec2,
-}
+import shading { Quad, Rgb, Vec2, Vec4, abs, cos, random, rgb, saturate, sin, smoothstep, vec2 }
 import ./air { km }
 import ./field { Field }
 import ./globe { Polar }
@@ -14,6 +12,7 @@ import ./speck { Speck, line_count }
 import ./stage { Stage }
 
 const knots_per_line = 256
+const ribbon_width: F32 = 0.006
 const trail_joints = 28
 const trail_length = 170.0 * F64(km)
 const coil_length = 64 * km
@@ -44,11 +43,11 @@ pub fn trace_lines(field: Field) -> Grid<Knot> {
 data Corner { color: Rgb, side: F32 }
 
 // A ribbon has two corners for each knot. One that would be too thin to draw is dimmed instead.
-fn corner_of(number: Size, knot: Knot, width: F32, color: Rgb, stage: Stage) -> (Vec4, Corner) {
+fn corner_of(number: Size, knot: Knot, color: Rgb, stage: Stage) -> (Vec4, Corner) {
   side = F32(number % 2) * 2 - 1
-  drawn_width = max(width, stage.pixel * 1.3)
+  drawn_width = max(ribbon_width, stage.pixel * 1.3)
   at = knot.at + knot.heading.perpendicular() * (side * drawn_width)
-  (stage.camera.project(at), Corner { color: color * (width / drawn_width), side })
+  (stage.camera.project(at), Corner { color: color * (ribbon_width / drawn_width), side })
 }
 
 pub fn draw_lines(edit pass: RenderPass, knots: Grid<Knot>, stage: Stage) {
@@ -60,7 +59,7 @@ pub fn draw_lines(edit pass: RenderPass, knots: Grid<Knot>, stage: Stage) {
     (number, line) => {
       knot = knots.at(number / 2, line)
       color = line_color.mix(stressed_color, saturate(knot.stress))
-      corner_of(number, knot, 0.006, color * openness(knot.at), stage)
+      corner_of(number, knot, color * openness(knot.at), stage)
     },
     (_, corner, _) => corner.color.with_alpha(1 - abs(corner.side)),
   )
@@ -136,7 +135,7 @@ pub fn draw_trails(
       at = trail.point(age * trail.seconds, knots, stage.time)
       behind = trail.point(age * trail.seconds + 0.005, knots, stage.time)
       knot = Knot { at, heading: (at - behind).normalize_or_zero() }
-      corner_of(number, knot, 0.006, trail.color * (0.6 * (1 - age).powi(2)), stage)
+      corner_of(number, knot, trail.color * (0.6 * (1 - age).powi(2)), stage)
     },
     (_, corner, _) => corner.color.with_alpha(1 - abs(corner.side)),
   )

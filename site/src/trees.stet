@@ -1,5 +1,5 @@
 // The forest: firs with snow on their boughs, and tall monkey puzzles.
-import shading { Quad, Rgba, Vec2, abs, fract, noise, random, rgb, sin, smoothstep, sqrt, vec2 }
+import shading { Quad, Rgba, Vec2, abs, fract, noise, random, rgb, sin, smoothstep, vec2 }
 import ./hills { Row }
 import ./stage { Stage }
 
