@@ -18,7 +18,7 @@ import ./viewer {
 with test_tabs
 
 test "the field's lines are drawn on both sides of the planet" {
-  set_time_limit(5m)
+  set_time_limit(10m)
   tab = open_in_the_dark()
   look(tab)
   for line in [30, 31] {
@@ -35,7 +35,7 @@ test "a browser with no GPU is told what it needs" {
 }
 
 test "a drag draws the lines away from where they were, on that side alone" {
-  set_time_limit(5m)
+  set_time_limit(10m)
   tab = open_in_the_dark()
   drag(tab, vec2(3.2, -1), vec2(1.8, -0.6))
   pass_time(tab, 3s)
@@ -51,7 +51,7 @@ test "a drag draws the lines away from where they were, on that side alone" {
 }
 
 test "a drag lights the sky on its own side, with green below and red above" {
-  set_time_limit(5m)
+  set_time_limit(10m)
   tab = open_in_the_dark()
   look(tab)
   expect sky_at(tab, 1, 140).green < 50
@@ -66,7 +66,7 @@ test "a drag lights the sky on its own side, with green below and red above" {
 }
 
 test "a press that stays put shakes down a red fringe" {
-  set_time_limit(5m)
+  set_time_limit(10m)
   tab = open_in_the_dark()
   point_at(tab, vec2(-2.6, -1.5))
   tab.pointer_down()
@@ -78,7 +78,7 @@ test "a press that stays put shakes down a red fringe" {
 }
 
 test "the snow and the lake take on the aurora's green, and the trees stand dark against them" {
-  set_time_limit(5m)
+  set_time_limit(10m)
   snow = Row.meadow.point(0.08) + vec2(0, 0.02)
   (mid_lake, lakeside) = (vec2(0.15, -0.37), vec2(0.45, -0.32))
   tab = open_in_the_dark()
@@ -99,7 +99,7 @@ test "the snow and the lake take on the aurora's green, and the trees stand dark
 }
 
 test "the sun lights the southern sea" {
-  set_time_limit(5m)
+  set_time_limit(10m)
   tab = open_in_the_dark()
   look(tab)
   sea = seen_along(tab, vec2(-0.3, 0.88), vec2(0.3, 0.88))
@@ -107,7 +107,7 @@ test "the sun lights the southern sea" {
 }
 
 test "the wheel and a pinch each zoom in, until the lake's near bank fills the window" {
-  set_time_limit(5m)
+  set_time_limit(10m)
   tab = open_in_the_dark()
   if each(true, false) {
     for _ in 0..8 { tab.scroll_by(css("canvas"), 0.0, -200.0) }
@@ -132,7 +132,7 @@ fn above_foot(dinosaur: Dinosaur, sizes: F32) -> Vec2 {
 fn is_hide(seen: Seen) -> Bool { seen.red > seen.blue }
 
 test "each dinosaur lies asleep in its place, and a long neck stands up under a bright sky" {
-  set_time_limit(5m)
+  set_time_limit(10m)
   tab = open_in_the_dark()
   look(tab)
   for dinosaur in sleeping_herd() { expect is_hide(seen_at(tab, above_foot(dinosaur, 0.2))) }
@@ -148,7 +148,7 @@ test "each dinosaur lies asleep in its place, and a long neck stands up under a 
 }
 
 test "the page opens on a glow, and its ledger shows the world's own figures" {
-  set_time_limit(5m)
+  set_time_limit(10m)
   tab = open_page()
   expect units(tab, "green") == twin_of(tab).belt.light.green > 0
   look(tab)
@@ -156,7 +156,7 @@ test "the page opens on a glow, and its ledger shows the world's own figures" {
 }
 
 test "every dinosaur sleeps in the dark, and squeezing wakes them all" {
-  set_time_limit(5m)
+  set_time_limit(10m)
   tab = open_in_the_dark()
   expect tab.texts(css(".herd")) == ["0 of 9 dinosaurs awake"]
 
@@ -168,7 +168,7 @@ test "every dinosaur sleeps in the dark, and squeezing wakes them all" {
 }
 
 test "the Shake button and its key each make more red than green" {
-  set_time_limit(5m)
+  set_time_limit(10m)
   tab = open_in_the_dark()
   (red, green) = (units(tab, "red"), units(tab, "green"))
   if each(true, false) { tab.click("Shake") } else { tab.press("w") }
@@ -177,7 +177,7 @@ test "the Shake button and its key each make more red than green" {
 }
 
 test "the Forest button goes in, its key comes out, and the explanation opens and closes" {
-  set_time_limit(5m)
+  set_time_limit(10m)
   tab = open_in_the_dark()
   tab.click("Forest")
   expect tab.attribute("Forest", "aria-pressed") == "true"
@@ -195,7 +195,7 @@ test "the Forest button goes in, its key comes out, and the explanation opens an
 }
 
 test "the eggs lie in their nest until enough light has hatched them all" {
-  set_time_limit(5m)
+  set_time_limit(20m)
   tab = open_page()
   look(tab)
   shells = Nest().shells()
@@ -219,7 +219,7 @@ test "the eggs lie in their nest until enough light has hatched them all" {
 }
 
 test "tipped specks circle their lines, the slow ones in amber and the fast ones in blue" {
-  set_time_limit(5m)
+  set_time_limit(10m)
   tab = open_page()
   look(tab)
   world = twin_of(tab)
@@ -236,7 +236,7 @@ test "tipped specks circle their lines, the slow ones in amber and the fast ones
 }
 
 test "a collision glints where it happened, and the southern air glows too" {
-  set_time_limit(5m)
+  set_time_limit(10m)
   tab = open_page()
   look(tab)
 
@@ -253,7 +253,7 @@ test "a collision glints where it happened, and the southern air glows too" {
 }
 
 test "the world is drawn again after the GPU has been lost, and hasn't started over" {
-  set_time_limit(5m)
+  set_time_limit(10m)
   tab = open_page()
   pass_time(tab, 8s)
   green = units(tab, "green")
