@@ -40,11 +40,21 @@ pub fn Belt.add(edit self, speck: Speck) {
   @received += speck.energy
 }
 
+// Tips one speck, and leaves the others as they were.
 pub fn Belt.tip(edit self, index: Size, drop: Height) {
   require index < @specks.size
-  claim @received == old @received and @light == old @light
+  claim @received == old @received and @light == old @light and @specks.size == old @specks.size
+  claim every k, speck in old @specks {
+    @specks[k] == if k == index { tipped(speck, drop) } else { speck }
+  }
 
   @specks[index].tip(drop)
+}
+
+// A claim can't edit a speck, so it asks what would become of a copy.
+fn tipped(take speck: Speck, drop: Height) -> Speck {
+  speck.tip(drop)
+  speck
 }
 
 // Moves each speck by one step, drops those that are spent, and returns the light that they gave.

@@ -57,6 +57,7 @@ pub type Speck {
 // A speck starts over the equator, on its way down to `pole`.
 pub fn Speck.new(seed: Size, route: Route, pole: Pole, energy: Energy) -> Speck {
   claim result.energy == energy and result.carried == energy and result.route == route
+  claim result.height == route.summit and result.pole == pole and result.is_falling
 
   Speck {
     seed,
@@ -79,7 +80,8 @@ pub fn Speck.is_trapped(self) -> Bool { @route.turn >= air.top }
 // Lowers the height at which the speck turns back. That's all that a squeeze or a wave can do.
 pub fn Speck.tip(edit self, drop: Height) {
   claim @route.turn == max(old @route.turn - drop, 0)
-  claim @energy == old @energy and @carried == old @carried and @height == old @height
+  claim @route.line == old @route.line and @route.summit == old @route.summit
+  claim identical(self, Speck { ..old self, route: @route })
 
   @route = Route { ..@route, turn: max(@route.turn - drop, 0) }
 }
@@ -90,7 +92,7 @@ pub fn Speck.fly(edit self, stride: Stride) -> Flash? {
 
   claim (result is not none) == (old @energy > 0 and old @is_falling and lowest <= old @next_hit)
   claim @energy == old @energy - (if result is none { 0 } else { 1 })
-  claim @carried == old @carried and @route == old @route
+  claim @carried == old @carried and @route == old @route and @seed == old @seed
   claim if @is_trapped() { result is none }
   claim if result is some(flash) {
     flash.height == @height and flash.pole == @pole and flash.line == @route.line

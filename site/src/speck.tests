@@ -54,3 +54,12 @@ test "a speck that only grazes the air leaves a little red at each pole" {
   expect flashes.map(flash => flash.pole) == [:north, :north, :south, :south]
   expect flashes.all(flash => flash.color == :red) and speck.energy == 16
 }
+
+test "a tipped speck stays where it was, and comes down on its own line" {
+  var speck = speck_turning_at(400 * km, 20)
+  _ = fly_for(edit speck, 70)
+  speck.tip(150 * km)
+  expect speck.route == Route { line: 3, summit: 1000 * km, turn: 250 * km }
+  expect speck.pole == :north and speck.height == 500 * km and not speck.is_falling
+  expect fly_for(edit speck, 150).map(flash => flash.line) == [3, 3, 3, 3]
+}

@@ -17,7 +17,17 @@ fn tips_per_second(speck: Speck, field: Field) -> F32 {
   if speck.is_slow() { 0.08 * strain + 1.6 * shaking } else { 0.6 * strain + 0.12 * shaking }
 }
 
+// The speck is where it was, on the same line and with the same energy, and turns back no higher.
+spec fn is_only_lowered(was: Speck, now: Speck) -> Bool {
+  now.route.line == was.route.line and now.pole == was.pole and now.height == was.height
+    and now.energy == was.energy and now.route.turn <= was.route.turn
+}
+
 pub fn tip_some(edit belt: Belt, field: Field, seconds: F32, edit rng: Rng) {
+  claim belt.received == old belt.received and belt.light == old belt.light
+  claim belt.specks.size == old belt.specks.size
+  claim every k, speck in belt.specks { is_only_lowered((old belt.specks)[k], speck) }
+
   count = belt.specks.size
   for _ in 0..(F64(count) * share_tried).ceil().to_int_clamped() {
     index = rng.below(count)
