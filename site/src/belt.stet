@@ -51,15 +51,11 @@ pub fn Belt.tip(edit self, index: Size, drop: Height) {
   @specks[index].tip(drop)
 }
 
-// A claim can't edit a speck, so it asks what would become of a copy.
-fn tipped(take speck: Speck, drop: Height) -> Speck {
-  speck.tip(drop)
-  speck
-}
-
 // Moves each speck by one step, drops those that are spent, and returns the light that they gave.
 pub fn Belt.step(edit self) -> List<Flash> {
   claim @received == old @received
+  claim @specks == (old @specks).map(flown).filter(speck => speck.energy > 0)
+  claim result == (old @specks).filter_map(next_flash)
   claim result.size == old @energy() - @energy()
   claim if (old @specks).all(speck => speck.is_trapped()) { result.is_empty() }
   claim @light.red == old @light.red + result.count(flash => flash.color == :red)
@@ -67,6 +63,9 @@ pub fn Belt.step(edit self) -> List<Flash> {
 
   var flashes = List<Flash>()
   for index in 0..@specks.size {
+    invariant @specks == (old @specks)[..index].map(flown) + (old @specks)[index..]
+    invariant flashes == (old @specks)[..index].filter_map(next_flash)
+
     stride = pace.stride(@specks[index])
     flash = @specks[index].fly(stride) else continue
     flashes.push(flash)
@@ -79,4 +78,22 @@ pub fn Belt.step(edit self) -> List<Flash> {
 
   @specks.retain(speck => speck.energy > 0)
   flashes
+}
+
+// A claim can't edit a speck, so these three tell it what would become of a copy.
+fn tipped(speck: Speck, drop: Height) -> Speck {
+  var twin = speck
+  twin.tip(drop)
+  twin
+}
+
+fn flown(speck: Speck) -> Speck {
+  var twin = speck
+  _ = twin.fly(pace.stride(speck))
+  twin
+}
+
+fn next_flash(speck: Speck) -> Flash? {
+  var twin = speck
+  twin.fly(pace.stride(speck))
 }

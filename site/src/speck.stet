@@ -75,7 +75,11 @@ fn first_hit(seed: Size) -> Int { air.top - 1 - seed % air.longest_gap }
 
 pub fn Speck.is_slow(self) -> Bool { @carried <= slow_energy }
 
-pub fn Speck.is_trapped(self) -> Bool { @route.turn >= air.top }
+pub fn Speck.is_trapped(self) -> Bool {
+  claim result == (@route.turn >= 320 * km)
+
+  @route.turn >= air.top
+}
 
 // Lowers the height at which the speck turns back. That's all that a squeeze or a wave can do.
 pub fn Speck.tip(edit self, drop: Height) {

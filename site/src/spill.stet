@@ -19,8 +19,11 @@ fn tips_per_second(speck: Speck, field: Field) -> F32 {
 
 // The speck is where it was, on the same line and with the same energy, and turns back no higher.
 spec fn is_only_lowered(was: Speck, now: Speck) -> Bool {
-  now.route.line == was.route.line and now.pole == was.pole and now.height == was.height
-    and now.energy == was.energy and now.route.turn <= was.route.turn
+  now.route.line == was.route.line
+    and now.pole == was.pole
+    and now.height == was.height
+    and now.energy == was.energy
+    and now.route.turn <= was.route.turn
 }
 
 pub fn tip_some(edit belt: Belt, field: Field, seconds: F32, edit rng: Rng) {
