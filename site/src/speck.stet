@@ -53,6 +53,7 @@ pub type Speck {
   // It can't slip past a collision, so it has to pay for each stretch of air that it falls through.
   claim @next_hit <= @height and @next_hit < air.top
   claim @next_hit >= air.top - air.longest_gap * (@shone + 1)
+  claim if @shone == 0 { @next_hit == first_hit(@seed) }
 
 // A speck starts over the equator, on its way down to `pole`.
 pub fn Speck.new(seed: Size, route: Route, pole: Pole, energy: Energy) -> Speck {
