@@ -91,3 +91,28 @@ proof fn hits_descend(first: Int, earlier: Int, later: Int) {
 
   if earlier < later - 1 { hits_descend(first, earlier, later - 1) }
 }
+
+// Flies a trapped speck from one turn to its next, which is as high, and over the other pole.
+pub fn bounce(start: Speck) -> Speck {
+  proved require start.is_trapped() and start.energy > 0 and not start.is_falling
+  claim terminates
+  claim never panics
+  claim result.pole != start.pole and result.height == start.route.turn and not result.is_falling
+  claim result.route == start.route and result.energy == start.energy
+
+  var speck = start
+  while speck.pole == start.pole or speck.is_falling {
+    invariant speck.route == start.route and speck.energy == start.energy
+    invariant if speck.pole == start.pole { not speck.is_falling }
+    invariant speck.pole == start.pole or speck.is_falling or speck.height == start.route.turn
+    decreases if speck.pole == start.pole or speck.is_falling {
+      1 + way_to_the_ground(speck)
+    } else {
+      0
+    }
+
+    _ = speck.fly(pace.stride(speck))
+  }
+
+  speck
+}
