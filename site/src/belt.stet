@@ -60,6 +60,7 @@ pub fn Belt.step(edit self) -> List<Flash> {
   claim if (old @specks).all(speck => speck.is_trapped()) { result.is_empty() }
   claim @light.red == old @light.red + result.count(flash => flash.color == :red)
   claim @light.green == old @light.green + result.count(flash => flash.color == :green)
+  claim @light.violet == old @light.violet + result.count(flash => flash.color == :violet)
 
   var flashes = List<Flash>()
   for index in 0..@specks.size {

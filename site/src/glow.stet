@@ -39,8 +39,28 @@ fn Cell.fade(edit self, seconds: F32) {
 pub data Spark { flash: Flash, age: F32 = 0 }
 
 // There's a cell for each line in each band of height, first over the north pole and then the
-// south.
-pub type Glow { pub readonly cells: List<Cell>, pub readonly sparks: List<Spark> = [] }
+// south. `given` is every flash that has ever been added. Only proofs see it, so it takes no room.
+pub type Glow {
+  pub readonly cells: List<Cell>,
+  pub readonly sparks: List<Spark> = [],
+  pub readonly given: ProofOnly<List<Flash>> = proof_only([]),
+}
+  claim @cells.size == 2 * band_count * line_count
+  claim @sparks.size <= @given.size
+  // A cell holds a color only if a flash of that color was made in it.
+  claim every index, cell in @cells {
+    every color: Color {
+      if cell.holds(color) { @given.any(flash => cell_of(flash) == index and flash.color == color) }
+    }
+  }
+
+spec fn Cell.holds(self, color: Color) -> Bool {
+  match color {
+    :red => @excited.red != 0 or @shining.red != 0
+    :green => @excited.green != 0 or @shining.green != 0
+    :violet => @excited.violet != 0 or @shining.violet != 0
+  }
+}
 
 pub fn Glow.new() -> Glow {
   Glow { cells: List.filled(2 * band_count * line_count, Cell {}) }
@@ -50,15 +70,22 @@ pub fn cell_index(pole: Pole, band: Int, column: Int) -> Int {
   (Int(pole) * band_count + band) * line_count + column
 }
 
+fn cell_of(flash: Flash) -> Int {
+  cell_index(flash.pole, flash.height / band_height, lines.column(flash.line))
+}
+
 pub fn Glow.step(edit self, flashes: [Flash], seconds: F32) {
+  proved require 0 <= seconds <= 0.25
+  claim @given == old @given + flashes
+
   for edit cell in @cells { cell.fade(seconds) }
   for edit spark in @sparks { spark.age += seconds }
   @sparks.retain(spark => spark.age < spark_seconds)
 
   for flash in flashes {
-    index = cell_index(flash.pole, flash.height / band_height, lines.column(flash.line))
-    @cells[index].excited += one_unit(flash.color)
+    @cells[cell_of(flash)].excited += one_unit(flash.color)
     @sparks.push(Spark { flash })
+    @given = proof_only(@given + [flash])
   }
 }
 

@@ -18,6 +18,19 @@ test "a flash lights the one cell that it's in" {
   expect glow.cells.count(cell => cell != Cell {}) == 1
 }
 
+test "each color lies in its own bands of height, above the foot of the speck's line" {
+  line = each(0..line_count)
+  column = if line % 2 == 0 { 31 - line / 2 } else { line / 2 }
+  for index, cell in glow_of(line, :north, 32).cells {
+    if cell == Cell {} { continue }
+    kilometers = index / 32 * 10
+    expect index % 32 == column
+    expect (cell.shining.red > 0) == (220 <= kilometers < 320)
+    expect (cell.shining.green > 0) == (100 <= kilometers < 220)
+    expect (cell.shining.violet > 0) == (kilometers < 100)
+  }
+}
+
 test "the air never shines with more light than it was given, and goes dark again" {
   var glow = glow_of(5, :north, 30)
   for _ in 0..40 * 60 {

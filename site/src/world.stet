@@ -27,6 +27,10 @@ pub type World {
   steps: Int = 0,
   rng: Rng,
 }
+  // The sky has been given just the light that the specks have paid for, in each color.
+  claim @glow.given.count(flash => flash.color == :red) == @belt.light.red
+  claim @glow.given.count(flash => flash.color == :green) == @belt.light.green
+  claim @glow.given.count(flash => flash.color == :violet) == @belt.light.violet
 
 pub fn World.new(seed: Int) -> World {
   var rng = random.new(seed)

@@ -1,5 +1,6 @@
 import shading { vec2 }
 import ./belt { Tally, capacity }
+import ./glow { Light }
 
 fn calm_world(seed: Int) -> World {
   var world = World(seed)
@@ -68,4 +69,74 @@ test "a minute of squeezing doesn't leave the belt short of fast specks for good
 
   run_for(edit world, 40)
   expect world.belt.specks.count(speck => not speck.is_slow()) > capacity / 2 - 20
+}
+
+// One thing that a viewer does. A place is in thirtieths of the planet's radius.
+type Act = press(x: i8, y: i8) | drag_to(x: i8, y: i8) | release | squeeze | shake | toggle_wind
+type Acts = List<Act> where it.size <= 6
+
+fn perform(edit world: World, act: Act) {
+  match act {
+    :press(x, y) => world.press(vec2(F32(x), F32(y)) / 30)
+    :drag_to(x, y) => world.drag_to(vec2(F32(x), F32(y)) / 30)
+    :release => world.release()
+    :squeeze => world.squeeze()
+    :shake => world.shake()
+    :toggle_wind => world.toggle_wind()
+  }
+}
+
+// All the light in the air, whether it's shining yet or not.
+fn afterglow(world: World) -> Light {
+  var sum = Light {}
+  for cell in world.glow.cells { sum += cell.excited + cell.shining }
+  sum
+}
+
+fn energy_spent(world: World) -> Int { world.belt.received - world.belt.energy() }
+
+test "whatever the viewer does, the sky gains no more light than the specks lose" (acts: Acts) {
+  set_time_limit(5m)
+  var world = World(1)
+  for act in acts {
+    perform(edit world, act)
+    for _ in 0..steps_per_second / 2 {
+      (light, spent) = (afterglow(world).total(), energy_spent(world))
+      world.step()
+
+      // The tenth of a unit is for rounding.
+      expect afterglow(world).total() - light <= F32(energy_spent(world) - spent) + 0.1
+    }
+  }
+}
+
+// A plain model of one color in the whole sky, which knows nothing but the ledger's figure.
+data SkyModel { lasts: F64, counted: Int = 0, excited: F64 = 0.0, shining: F64 = 0.0 }
+
+fn SkyModel.step(edit self, counted: Int) {
+  released = @excited * 4.0 / 60.0
+  @shining += released - @shining / @lasts / 60.0
+  @excited += F64(counted - @counted) - released
+  @counted = counted
+}
+
+fn SkyModel.matches(self, light: F32) -> Bool { (F64(light) - @excited - @shining).abs() < 0.1 }
+
+test "through a storm and after it, the sky holds just the ledger's light, less what has faded" {
+  set_time_limit(2m)
+  var world = calm_world(2)
+  var red = SkyModel { lasts: 5.0 }, green = SkyModel { lasts: 3.5 }
+  var violet = SkyModel { lasts: 2.5 }
+  world.squeeze()
+  world.shake()
+  for _ in 0..30 * steps_per_second {
+    world.step()
+    red.step(world.belt.light.red)
+    green.step(world.belt.light.green)
+    violet.step(world.belt.light.violet)
+    light = afterglow(world)
+    expect red.matches(light.red) and green.matches(light.green) and violet.matches(light.violet)
+  }
+
+  expect min(red.counted, green.counted) > 1000 and violet.counted > 100
 }
