@@ -68,7 +68,9 @@ test "a drag lights the sky on its own side, with green below and red above" {
 test "a press that stays put shakes down a red fringe" {
   set_time_limit(10m)
   tab = open_in_the_dark()
-  point_at(tab, vec2(-2.6, -1.5))
+
+  // From any nearer, the waves would reach across the pole.
+  point_at(tab, vec2(-3.2, -1.5))
   tab.pointer_down()
   pass_time(tab, 5s)
   look(tab)

@@ -9,12 +9,13 @@ import ./speck { Speck }
 // Only this share of the specks is looked at in each step, since finding each one is the slow part.
 const share_tried = 0.1
 
-// A squeeze mostly tips fast specks and a wave mostly tips slow ones, so the viewer can choose
-// between green and red.
+// A squeeze mostly tips fast specks and a wave tips slow ones, so the viewer can choose between
+// green and red. If waves tipped even a few fast ones, a long hold would use up the slow ones
+// around it, and turn green.
 fn tips_per_second(speck: Speck, field: Field) -> F32 {
   at = lines.place(speck.route.line, lines.progress(speck)).point()
   (strain, shaking) = (min(field.strain(at), 1.5), field.shaking(at))
-  if speck.is_slow() { 0.08 * strain + 1.6 * shaking } else { 0.6 * strain + 0.12 * shaking }
+  if speck.is_slow() { 0.08 * strain + 1.6 * shaking } else { 0.6 * strain }
 }
 
 // The speck is where it was, on the same line and with the same energy, and turns back no higher.

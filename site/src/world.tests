@@ -42,6 +42,61 @@ test "a tap sends a wave, whose light is mostly red" {
   expect world.belt.light.red > max(world.belt.light.green * 3 / 2, 100)
 }
 
+// Places on both sides, on the inner lines and the outer, in the air and on the ground.
+const places = [
+  vec2(-2.6, -1.5), vec2(3.3, -1.5), vec2(1.8, 0), vec2(0, -2), vec2(-1, 1.4), vec2(0, 0),
+]
+
+fn percent_green(world: World) -> Int { 100 * world.belt.light.green / energy_spent(world) }
+
+test "a hold gives only red, wherever it is, even if the finger trembles" {
+  set_time_limit(5m)
+  var world = calm_world(1)
+  at = places[each(0..places.size)]
+  world.press(at)
+  world.drag_to(at + each(vec2(0, 0), vec2(0.07, 0)))
+  run_for(edit world, 30)
+  expect world.belt.light.red == energy_spent(world) > 1500
+}
+
+test "a hold is still red when it has used up most of the slow specks around it" {
+  set_time_limit(5m)
+  var world = calm_world(1)
+  world.press(vec2(3.3, -1.5))
+  run_for(edit world, 150)
+  red = world.belt.light.red
+  run_for(edit world, 30)
+  expect world.belt.light.red == energy_spent(world) > red + 100
+}
+
+test "shaking again and again gives only red, and squeezing mostly green" {
+  set_time_limit(2m)
+  seed = each(1, 2)
+  var shaken = calm_world(seed), squeezed = calm_world(seed)
+  for _ in 0..30 {
+    shaken.shake()
+    squeezed.squeeze()
+    run_for(edit shaken, 1)
+    run_for(edit squeezed, 1)
+  }
+
+  expect shaken.belt.light.red == energy_spent(shaken) > 3000
+  expect percent_green(squeezed) >= 60
+}
+
+test "a long drag stays mostly green, wherever it starts" {
+  set_time_limit(5m)
+  var world = calm_world(1)
+  from = places[each(0..places.size)]
+  world.press(from)
+  world.drag_to(from + each(vec2(1, 0), vec2(0, -1)))
+  for _ in 0..3 {
+    green = world.belt.light.green
+    run_for(edit world, 10)
+    expect world.belt.light.green > green + 1000 and percent_green(world) >= 55
+  }
+}
+
 test "the sun makes up for the specks that were spilled" {
   var world = calm_world(1)
   drag_inward(edit world, vec2(3, -1))
