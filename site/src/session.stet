@@ -46,6 +46,15 @@ pub fn let_go(event: PointerEvent) {
   @world.release()
 }
 
+// A button that's lifted in another window may never be reported.
+task let_go_on_leaving {
+  loop {
+    await Window.wait_for(["blur"])
+    @pointers = gestures.Pointers()
+    @world.release()
+  }
+}
+
 pub fn turn_wheel(event: PointerEvent) {
   @lens.zoom_by(F32(gestures.wheel(event, always_zooms: true).scale))
 }

@@ -65,6 +65,13 @@ pub fn drag(tab: BrowserTab, from: Vec2, to: Vec2) {
   point_at(tab, to)
 }
 
+// The same with a finger, which stays down.
+pub fn swipe(tab: BrowserTab, from: Vec2, to: Vec2) {
+  (start, end) = (on_screen(from), on_screen(to))
+  tab.finger_down(css("canvas"), start.0, start.1)
+  tab.finger_move(css("canvas"), end.0, end.1)
+}
+
 // The mean color of several points in a row, since any one may fall on a star or between two rays.
 pub fn seen_along(tab: BrowserTab, from: Vec2, to: Vec2) -> Seen {
   row = List.filled_by(12, k => seen_at(tab, from.mix(to, F32(k) / 11)))

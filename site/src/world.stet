@@ -48,11 +48,25 @@ pub fn World.opening() -> World {
 // Seconds for the shaders. They start again each hour, before an F32 gets too coarse for them.
 pub fn World.time(self) -> F32 { F32(@steps % (3600 * steps_per_second)) / steps_per_second }
 
-pub fn World.press(edit self, at: Vec2) { @hand.press(at, edit @field) }
+spec fn World.is_held(self) -> Bool { @hand.drag is not none }
 
-pub fn World.drag_to(edit self, at: Vec2) { @hand.move_to(at) }
+pub fn World.press(edit self, at: Vec2) {
+  claim @is_held()
 
-pub fn World.release(edit self) { @hand = Hand() }
+  @hand.press(at, edit @field)
+}
+
+pub fn World.drag_to(edit self, at: Vec2) {
+  claim @is_held() == old @is_held()
+
+  @hand.move_to(at)
+}
+
+pub fn World.release(edit self) {
+  claim not @is_held()
+
+  @hand = Hand()
+}
 
 // Squeezes the whole field for a moment.
 pub fn World.squeeze(edit self) { @squeeze_left = squeeze_seconds }
@@ -66,6 +80,8 @@ pub fn World.shake(edit self) {
 pub fn World.toggle_wind(edit self) { @wind.toggle() }
 
 pub fn World.step(edit self) {
+  claim @is_held() == old @is_held()
+
   @steps += 1
   @disturb_field()
   spill.tip_some(edit @belt, @field, step_seconds, edit @rng)

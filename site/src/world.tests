@@ -97,6 +97,23 @@ test "a long drag stays mostly green, wherever it starts" {
   }
 }
 
+test "once a drag or a hold is released, no more specks are tipped" {
+  var world = calm_world(1)
+  world.press(vec2(3, -1))
+  world.drag_to(each(vec2(3, -1), vec2(1.5, -0.5)))
+  run_for(edit world, 2)
+  world.release()
+  world.drag_to(vec2(2, 1))
+
+  // The last wave takes three seconds to die away.
+  run_for(edit world, 3)
+  trapped = world.belt.specks.filter(speck => speck.is_trapped())
+  run_for(edit world, 10)
+  expect trapped.all(
+    was => world.belt.specks.any(now => now.seed == was.seed and now.route == was.route)
+  )
+}
+
 test "the sun makes up for the specks that were spilled" {
   var world = calm_world(1)
   drag_inward(edit world, vec2(3, -1))

@@ -1,0 +1,84 @@
+import test_tabs { BrowserTab, css }
+import ./viewer { drag, open_in_the_dark, pass_time, point_at, swipe, units }
+
+with test_tabs
+
+const grip = vec2(3.2, -1)
+const pulled = vec2(1.8, -0.6)
+
+fn light_in(tab: BrowserTab, time: Duration) -> Int {
+  before = units(tab, "red") + units(tab, "green")
+  pass_time(tab, time)
+  units(tab, "red") + units(tab, "green") - before
+}
+
+fn is_dragged(tab: BrowserTab) -> Bool { light_in(tab, 3s) > 1000 }
+
+// Specks that only graze the air go on glimmering for a while.
+fn settles(tab: BrowserTab) -> Bool {
+  pass_time(tab, 12s)
+  light_in(tab, 5s) < 100
+}
+
+test "a drag ends when the mouse's button is lifted, even over a control" {
+  set_time_limit(10m)
+  tab = open_in_the_dark()
+  drag(tab, grip, pulled)
+  expect is_dragged(tab)
+
+  if each(false, true) { tab.point_at("Squeeze", 10.0, 10.0) }
+  tab.pointer_up()
+  point_at(tab, pulled)
+  expect settles(tab)
+}
+
+test "a drag ends when the finger is lifted or interrupted, and the next finger can drag" {
+  set_time_limit(10m)
+  tab = open_in_the_dark()
+  swipe(tab, grip, pulled)
+  expect is_dragged(tab)
+
+  if each(false, true) { tab.cancel_touch() } else { tab.finger_up() }
+  expect settles(tab)
+
+  // The first drag has thinned out its own side.
+  swipe(tab, vec2(-grip.x, grip.y), vec2(-pulled.x, pulled.y))
+  expect is_dragged(tab)
+}
+
+test "a second finger lets go of the field, and the first doesn't take it up again" {
+  set_time_limit(10m)
+  tab = open_in_the_dark()
+  swipe(tab, grip, pulled)
+  expect is_dragged(tab)
+
+  tab.finger_down(css("canvas"), 300.0, 150.0, finger: 2)
+  expect settles(tab)
+
+  tab.finger_up(finger: 2)
+  tab.finger_move(css("canvas"), 400.0, 250.0)
+  expect settles(tab)
+}
+
+test "a drag ends when the button is lifted behind the explanation" {
+  set_time_limit(10m)
+  tab = open_in_the_dark()
+  drag(tab, grip, pulled)
+  expect is_dragged(tab)
+
+  tab.press("?")
+  expect tab.is_visible("Where the lights come from")
+  tab.pointer_up()
+  expect settles(tab)
+}
+
+test "a drag ends when the viewer leaves the window, where a lift may never be heard" {
+  set_time_limit(10m)
+  tab = open_in_the_dark()
+  drag(tab, grip, pulled)
+  expect is_dragged(tab)
+
+  tab.hide()
+  tab.show()
+  expect settles(tab)
+}
