@@ -16,12 +16,19 @@ pub const clutch: List<Egg> = [
   Egg { species: :long_neck, along: 0.005, needs: 45_000 },
 ]
 
-pub type Nest { pub readonly eggs: List<Egg> = clutch, light: Int = 0 }
+pub type Nest { pub readonly eggs: List<Egg> = clutch, pub readonly light: Int = 0 }
 
 pub fn Nest.new() -> Nest { Nest {} }
 
 // Returns a hatchling, if these flashes were enough for the next egg.
 pub fn Nest.bask(edit self, flashes: [Flash]) -> Dinosaur? {
+  claim (result is not none) == (old @eggs.size > 0 and @light >= (old @eggs)[0].needs)
+  claim if result is some(hatchling) {
+    hatchling.species == (old @eggs)[0].species and @eggs.size == old @eggs.size - 1
+  } else {
+    identical(@eggs, old @eggs)
+  }
+
   @light += flashes.count(flash => flash.pole == :north)
   if try @light_wanted() > 0 { return none }
 

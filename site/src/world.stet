@@ -31,6 +31,9 @@ pub type World {
   claim @glow.given.count(flash => flash.color == :red) == @belt.light.red
   claim @glow.given.count(flash => flash.color == :green) == @belt.light.green
   claim @glow.given.count(flash => flash.color == :violet) == @belt.light.violet
+  // The eggs are warmed once by each flash over the forest, and each that hatches joins the herd.
+  claim @nest.light == @glow.given.count(flash => flash.pole == :north)
+  claim @herd.size + @nest.eggs.size == 12
 
 pub fn World.new(seed: Int) -> World {
   var rng = random.new(seed)

@@ -1,6 +1,7 @@
 import shading { vec2 }
 import ./belt { Tally, capacity }
 import ./glow { Light }
+import ./herd { Species }
 
 fn calm_world(seed: Int) -> World {
   var world = World(seed)
@@ -129,6 +130,52 @@ test "the solar wind keeps lighting the sky when nobody touches it" {
     run_for(edit world, 30)
     expect world.belt.light.green > before + 1000
   }
+}
+
+test "a gust stops when the wind is turned off, and another begins when it's turned on" {
+  var world = World(1)
+  run_for(edit world, 2)
+  expect world.wind.pressure() > 0
+  world.toggle_wind()
+  expect world.wind.pressure() == 0
+
+  run_for(edit world, 40)
+  green = world.belt.light.green
+  run_for(edit world, 30)
+  expect world.belt.light.green == green and afterglow(world).total() < 5
+
+  world.toggle_wind()
+  run_for(edit world, 8)
+  expect world.belt.light.green > green + 500
+}
+
+// Runs the world, and returns the species of which any woke, in the order that they did.
+fn woken_in(edit world: World, seconds: Int) -> List<Species> {
+  var woken = List<Species>()
+  for _ in 0..seconds * steps_per_second {
+    world.step()
+    for dinosaur in world.herd {
+      if dinosaur.is_awake() and not woken.has(dinosaur.species) { woken.push(dinosaur.species) }
+    }
+  }
+
+  woken
+}
+
+test "none wakes in the dark, the runners stir at a glimmer, and the hunter only under a blaze" {
+  var world = calm_world(each(1, 2, 3))
+  expect woken_in(edit world, 5).is_empty()
+
+  world.press(vec2(-2.6, -1.5))
+  world.release()
+  expect woken_in(edit world, 25) == [:runner]
+
+  world.squeeze()
+  woken = woken_in(edit world, 8)
+  expect woken.size == Species.all.size and woken.last() == Species.hunter
+
+  run_for(edit world, 40)
+  expect not world.herd.any(dinosaur => dinosaur.is_awake())
 }
 
 test "a minute of squeezing doesn't leave the belt short of fast specks for good" {
