@@ -50,7 +50,9 @@ pub type Glow {
   // A cell holds a color only if a flash of that color was made in it.
   claim every index, cell in @cells {
     every color: Color {
-      if cell.holds(color) { @given.any(flash => cell_of(flash) == index and flash.color == color) }
+      if cell.holds(color) {
+        @given.any(flash => cell_of(flash) == index and flash.color == color)
+      }
     }
   }
 

@@ -41,6 +41,25 @@ test "the air never shines with more light than it was given, and goes dark agai
   expect total_of(glow) < 0.01 and glow.sparks.is_empty()
 }
 
+test "the forest is lit by just the glow that's over it" {
+  glow = glow_of(5, :north, 30)
+  expect (glow.overhead(0, 16).total() * 16 - total_of(glow)).abs() < 0.001
+  expect glow.overhead(16, 16) == Light {} and glow_of(5, :south, 30).overhead(0, 32) == Light {}
+}
+
+test "a flash glints once, for about a third of a second" {
+  var speck = Speck(0, Route { line: 0, summit: air.top, turn: 0 }, :north, 1), glow = Glow()
+  flash = speck.fly(km) else panic("the speck missed the air")
+  glow.step([flash], 0.1)
+  expect glow.sparks == [Spark { flash }]
+
+  for _ in 0..3 { glow.step([], 0.1) }
+  expect glow.sparks.size == 1
+
+  glow.step([], 0.1)
+  expect glow.sparks.is_empty()
+}
+
 fn total_of(glow: Glow) -> F32 {
   var sum = Light {}
   for cell in glow.cells { sum += cell.shining }

@@ -1,3 +1,7 @@
+import random
+import ./pace
+import ./sun
+
 test "a line is drawn inside the air at just those heights where a speck can collide" {
   line = each(0..line_count)
   for k in 0..=200 {
@@ -15,4 +19,23 @@ test "the lines are closer together where they meet the air than over the equato
 
 fn gap_to_next(line: Line, along: F32) -> F32 {
   (place(line, along).point() - place(line + 2, along).point()).length()
+}
+
+test "a speck is placed above the air while it's trapped, and later just where it flashes" (
+  seed: u16,
+) {
+  var rng = random.new(seed)
+  var speck = sun.new_speck(each(true, false), edit rng)
+  for _ in 0..10 * pace.steps_per_second {
+    _ = speck.fly(pace.stride(speck))
+    expect place(speck.route.line, progress(speck)).clearance() > 0
+  }
+
+  speck.tip(speck.route.turn)
+  while speck.energy > 0 {
+    flash = speck.fly(pace.stride(speck)) else continue
+    glint = globe.in_air(bearing_on_cap(flash.pole, across(flash.line)), F32(flash.height))
+    expect (place(speck.route.line, progress(speck)).point() - glint.point()).length() < 0.001
+    expect (glint.point().y < 0) == (flash.pole == :north)
+  }
 }
