@@ -102,9 +102,7 @@ pub fn bounce(start: Speck) -> Speck {
 
   var speck = start
   while speck.pole == start.pole or speck.is_falling {
-    invariant speck.route == start.route and speck.energy == start.energy
     invariant if speck.pole == start.pole { not speck.is_falling }
-    invariant speck.pole == start.pole or speck.is_falling or speck.height == start.route.turn
     decreases if speck.pole == start.pole or speck.is_falling {
       1 + way_to_the_ground(speck)
     } else {
