@@ -103,7 +103,7 @@ pub fn Speck.fly(edit self, stride: Stride) -> Flash? {
     flash.height == @height and flash.pole == @pole and flash.line == @route.line
   }
 
-  claim if result is some(flash) and @carried <= slow_energy { flash.color == :red }
+  claim if result is some(flash) and @carried <= 5 { flash.color == :red }
 
   if @energy == 0 { return none }
   if not @is_falling {
