@@ -122,6 +122,19 @@ test "the sun makes up for the specks that were spilled" {
   expect world.belt.specks.size > capacity - 10
 }
 
+test "the same drag lights the sky as well as ever, each time that the field has had a rest" {
+  set_time_limit(5m)
+  var world = calm_world(1), lights = List<Int>()
+  for _ in 0..4 {
+    before = energy_spent(world)
+    drag_inward(edit world, vec2(3, -1))
+    run_for(edit world, 50)
+    lights.push(energy_spent(world) - before)
+  }
+
+  for light in lights { expect light > max(lights[0] * 3 / 4, 2000) }
+}
+
 test "the solar wind keeps lighting the sky when nobody touches it" {
   set_time_limit(2m)
   var world = World(3)
