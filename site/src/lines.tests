@@ -23,9 +23,10 @@ fn gap_to_next(line: Line, along: F32) -> F32 {
 
 test "a speck is placed above the air while it's trapped, and later just where it flashes" (
   seed: u16,
+  line: Line,
 ) {
   var rng = random.new(seed)
-  var speck = sun.new_speck(each(true, false), edit rng)
+  var speck = sun.new_speck(line, each(true, false), edit rng)
   for _ in 0..10 * pace.steps_per_second {
     _ = speck.fly(pace.stride(speck))
     expect place(speck.route.line, progress(speck)).clearance() > 0

@@ -9,7 +9,7 @@ pub type Wind {
   pub readonly is_on: Bool = true,
   age: F32 = 0,
   period: F32 = 26,
-  strength: F32 = 0.055,
+  strength: F32 = 0.08,
 }
 
 pub fn Wind.new() -> Wind { Wind {} }
