@@ -115,6 +115,17 @@ test "once a drag or a hold is released, no more specks are tipped" {
   )
 }
 
+test "every speck that a squeeze tips into the air dives, and then the sky is dark again" {
+  var world = calm_world(1)
+  world.squeeze()
+  run_for(edit world, 25)
+  expect world.belt.specks.count(speck => not speck.is_trapped()) == 0
+
+  spent = energy_spent(world)
+  run_for(edit world, 30)
+  expect energy_spent(world) == spent > 5000
+}
+
 test "the sun makes up for the specks that were spilled" {
   var world = calm_world(1)
   drag_inward(edit world, vec2(3, -1))
