@@ -5,7 +5,7 @@ import ./pace
 import ./speck { Flash, Speck }
 
 // Even the fastest speck is spent before it falls this low.
-const deep = 80 * km
+pub const deep = 80 * km
 
 // It has all of its energy, and has been tipped so far that it will be spent before it turns back.
 spec fn is_diving(speck: Speck) -> Bool {

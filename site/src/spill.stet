@@ -3,6 +3,7 @@ import random { Rng }
 import ./air { km }
 import ./belt { Belt }
 import ./field { Field }
+import ./journeys
 import ./lines
 import ./speck { Speck }
 
@@ -31,6 +32,15 @@ pub fn tip_some(edit belt: Belt, field: Field, seconds: F32, edit rng: Rng) {
   claim belt.received == old belt.received and belt.light == old belt.light
   claim belt.specks.size == old belt.specks.size
   claim every k, speck in belt.specks { is_only_lowered((old belt.specks)[k], speck) }
+
+  // A speck that leaves its trap dives, and nothing disturbs it on the way down.
+  claim every k, speck in old belt.specks {
+    if speck.is_trapped() {
+      belt.specks[k].is_trapped() or belt.specks[k].route.turn <= journeys.deep
+    } else {
+      belt.specks[k] == speck
+    }
+  }
 
   count = belt.specks.size
   for _ in 0..(F64(count) * share_tried).ceil().to_int_clamped() {

@@ -6,6 +6,7 @@ import ./field { Field }
 import ./glow { Glow }
 import ./hand { Hand }
 import ./herd { Dinosaur, sleeping_herd }
+import ./journeys
 import ./nest { Nest }
 import ./pace { step_seconds, steps_per_second }
 import ./spill
@@ -31,6 +32,8 @@ pub type World {
   claim @glow.given.count(flash => flash.color == :red) == @belt.light.red
   claim @glow.given.count(flash => flash.color == :green) == @belt.light.green
   claim @glow.given.count(flash => flash.color == :violet) == @belt.light.violet
+  // Each speck either turns back above the air, or is on a dive that journeys.stet's proofs cover.
+  claim @belt.specks.all(speck => speck.is_trapped() or speck.route.turn <= journeys.deep)
   // The eggs are warmed once by each flash over the forest, and each that hatches joins the herd.
   claim @nest.light == @glow.given.count(flash => flash.pole == :north)
   claim @herd.size + @nest.eggs.size == 12
