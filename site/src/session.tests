@@ -14,7 +14,7 @@ fn light_in(tab: BrowserTab, time: Duration) -> Int {
 
 fn is_dragged(tab: BrowserTab) -> Bool { light_in(tab, 3s) > 1000 }
 
-// Specks that only graze the air go on glimmering for a while.
+// The last specks to be tipped take a while to come down.
 fn settles(tab: BrowserTab) -> Bool {
   pass_time(tab, 12s)
   light_in(tab, 5s) < 100

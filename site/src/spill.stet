@@ -1,6 +1,6 @@
 // Decides which specks a disturbed field tips toward the air.
 import random { Rng }
-import ./air { km }
+import ./air { Height, km }
 import ./belt { Belt }
 import ./field { Field }
 import ./journeys
@@ -17,6 +17,13 @@ fn tips_per_second(speck: Speck, field: Field) -> F32 {
   at = lines.place(speck.route.line, lines.progress(speck)).point()
   (strain, shaking) = (min(field.strain(at), 1.5), field.shaking(at))
   if speck.is_slow() { 0.08 * strain + 1.6 * shaking } else { 0.6 * strain }
+}
+
+// A speck that would reach the air goes all the way. If it only grazed it, even a fast one would
+// glow red, or never collide at all.
+fn drop_for(speck: Speck, edit rng: Rng) -> Height {
+  drop = rng.between(150 * km, 1100 * km)
+  if speck.route.turn - drop >= air.top { drop } else { speck.route.turn }
 }
 
 // The speck is where it was, on the same line and with the same energy, and turns back no higher.
@@ -45,8 +52,10 @@ pub fn tip_some(edit belt: Belt, field: Field, seconds: F32, edit rng: Rng) {
   count = belt.specks.size
   for _ in 0..(F64(count) * share_tried).ceil().to_int_clamped() {
     index = rng.below(count)
-    if rng.chance(F64(tips_per_second(belt.specks[index], field) * seconds / share_tried)) {
-      belt.tip(index, rng.between(150 * km, 1100 * km))
+    speck = belt.specks[index]
+    if not speck.is_trapped() { continue }
+    if rng.chance(F64(tips_per_second(speck, field) * seconds / share_tried)) {
+      belt.tip(index, drop_for(speck, edit rng))
     }
   }
 }
