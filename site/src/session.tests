@@ -60,6 +60,27 @@ test "a second finger lets go of the field, and the first doesn't take it up aga
   expect settles(tab)
 }
 
+test "a tap lights the sky, but a pinch or an interrupted touch doesn't" {
+  set_time_limit(10m)
+  tab = open_in_the_dark()
+  tab.finger_down(css("canvas"), 500.0, 150.0)
+  pass_time(tab, 100ms)
+  tab.finger_down(css("canvas"), 530.0, 150.0, finger: 2)
+  tab.finger_move(css("canvas"), 545.0, 150.0, finger: 2)
+  pass_time(tab, 1s)
+  tab.finger_up(finger: 2)
+  tab.finger_up()
+  expect light_in(tab, 6s) == 0
+
+  tab.finger_down(css("canvas"), 550.0, 150.0)
+  tab.cancel_touch()
+  expect light_in(tab, 6s) == 0
+
+  tab.finger_down(css("canvas"), 550.0, 150.0)
+  tab.finger_up()
+  expect light_in(tab, 6s) > 100
+}
+
 test "a drag ends when the button is lifted behind the explanation" {
   set_time_limit(10m)
   tab = open_in_the_dark()

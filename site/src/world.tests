@@ -35,6 +35,19 @@ test "a drag spills some of the specks, and their light is mostly green" {
   expect world.belt.light.green > world.belt.light.red * 3 / 2
 }
 
+test "a drag of just one second is mostly green too" {
+  var world = calm_world(each(1, 2, 3))
+  world.press(vec2(2.6, -1))
+  for step in 1..=steps_per_second {
+    world.drag_to(vec2(2.6 - F32(step) / steps_per_second, -1))
+    world.step()
+  }
+
+  world.release()
+  run_for(edit world, 15)
+  expect world.belt.light.green > max(world.belt.light.red * 3 / 2, 100)
+}
+
 test "a tap sends a wave, whose light is mostly red" {
   var world = calm_world(each(1, 2))
   world.press(vec2(-2, -2))
