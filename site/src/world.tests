@@ -1,4 +1,4 @@
-import shading { vec2 }
+import shading { direction, vec2 }
 import ./belt { Tally, capacity }
 import ./glow { Light }
 import ./herd { Species }
@@ -54,6 +54,43 @@ test "a tap sends a wave, whose light is mostly red" {
   world.release()
   run_for(edit world, 10)
   expect world.belt.light.red > max(world.belt.light.green * 3 / 2, 100)
+}
+
+// How far a pointer is from where it was pressed, in trembles. One is ten pixels on a small phone.
+type Offset = Int where -8 <= it <= 8
+type Stroke = List<Offset> where it.size <= 5
+const tremble: F32 = 0.14
+
+fn is_shaken_within(edit world: World, at: Vec2, steps: Int) -> Bool {
+  for _ in 0..steps {
+    world.step()
+    if world.field.shaking(at) > 0 { return true }
+  }
+
+  false
+}
+
+test "a press shakes the field if it stays put, and never if it's dragged" (
+  stroke: Stroke,
+  angle: u8,
+  lingers: u8,
+) {
+  set_time_limit(5m)
+  var world = calm_world(1), is_shaken = false
+  from = vec2(2.6, -1)
+  is_dragged = stroke.any(offset => offset.abs() > 1)
+  world.press(from)
+  for offset in [0] + stroke {
+    world.drag_to(from + direction(F32(angle)) * (F32(offset) * tremble))
+
+    // A drag may pass through its start, but doesn't rest there.
+    steps = if is_dragged and offset.abs() <= 1 { 2 } else { lingers / 4 }
+    if is_shaken_within(edit world, from, steps) { is_shaken = true }
+  }
+
+  world.release()
+  if is_shaken_within(edit world, from, 30) { is_shaken = true }
+  expect is_shaken == not is_dragged
 }
 
 // Places on both sides, on the inner lines and the outer, in the air and on the ground.
