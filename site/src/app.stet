@@ -52,7 +52,7 @@ view Page() {
       on.pointerdown={session.press(event)}
       on.pointermove={session.follow(event)}
       on.pointerup={session.let_go(event)}
-      on.pointercancel={session.let_go(event)}
+      on.pointercancel={session.cancel(event)}
       on.wheel.prevent={session.turn_wheel(event)}
     ></canvas>
     if @has_gpu == false { <p class="no-gpu">"This page needs WebGPU."</p> } else { <Panel/> }

@@ -32,7 +32,7 @@ fn place_of(event: PointerEvent) -> Vec2 {
 pub fn press(event: PointerEvent) {
   if event.button != 0 { return }
   @pointers.press(event)
-  if @pointers.count() == 1 { @world.press(place_of(event)) } else { @world.release() }
+  if @pointers.count() == 1 { @world.press(place_of(event)) } else { @world.cancel_press() }
 }
 
 pub fn follow(event: PointerEvent) {
@@ -46,12 +46,17 @@ pub fn let_go(event: PointerEvent) {
   @world.release()
 }
 
+pub fn cancel(event: PointerEvent) {
+  @pointers.cancel(event)
+  @world.cancel_press()
+}
+
 // A button that's lifted in another window may never be reported.
 task let_go_on_leaving {
   loop {
     await Window.wait_for(["blur"])
     @pointers = gestures.Pointers()
-    @world.release()
+    @world.cancel_press()
   }
 }
 

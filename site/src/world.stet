@@ -59,7 +59,7 @@ spec fn World.is_held(self) -> Bool { @hand.drag is not none }
 pub fn World.press(edit self, at: Vec2) {
   claim @is_held()
 
-  @hand.press(at, edit @field)
+  @hand.press(at)
 }
 
 pub fn World.drag_to(edit self, at: Vec2) {
@@ -69,6 +69,13 @@ pub fn World.drag_to(edit self, at: Vec2) {
 }
 
 pub fn World.release(edit self) {
+  claim not @is_held()
+
+  @hand.lift(edit @field)
+}
+
+// Ends a press without taking it for a tap.
+pub fn World.cancel_press(edit self) {
   claim not @is_held()
 
   @hand = Hand()
