@@ -165,6 +165,18 @@ test "once a drag or a hold is released, no more specks are tipped" {
   )
 }
 
+test "a hold that comes just after a drag on the far side doesn't pull" {
+  var world = calm_world(1)
+  drag_inward(edit world, vec2(3, -1))
+  for _ in 0..6 { world.step() }
+
+  world.press(vec2(-3, -1))
+  for _ in 0..steps_per_second {
+    world.step()
+    expect world.field.strain(vec2(-3, -1)) < 0.01
+  }
+}
+
 test "every speck that a squeeze tips into the air dives, and then the sky is dark again" {
   var world = calm_world(1)
   world.squeeze()
