@@ -33,6 +33,33 @@ test "nothing moves a line into the air or out of it" (line: Line, along: u8, ha
   }
 }
 
+// A press that lasts for some steps, and the pause after it. Places are in thirtieths of a radius.
+data Tug { from: (i8, i8), reach: (i8, i8), steps: u8, pause: u8 }
+type Tugs = List<Tug> where it.size <= 4
+
+fn place_of(place: (i8, i8)) -> Vec2 { vec2(F32(place.0), F32(place.1)) / 30 }
+
+test "each of several drags pulls and springs back as if it were the only one" (tugs: Tugs) {
+  var together = Field(), apart = Map<(i8, i8), Field>()
+  for tug in tugs {
+    drag = Drag { from: place_of(tug.from), to: place_of(tug.from) + place_of(tug.reach) }
+    _ = apart.get_or_insert(tug.from, Field())
+    for step in 0..tug.steps / 4 + tug.pause / 8 {
+      held: Drag? = if step < tug.steps / 4 { drag } else { none }
+      settle(edit together, held, steps: 1)
+      for from, edit alone in apart {
+        settle(edit alone, if from == tug.from { held } else { none }, steps: 1)
+      }
+
+      for at in tugs.map(other => place_of(other.from)) {
+        var sum = Vec2.zero()
+        for _, alone in apart { sum += alone.pull_at(at) }
+        expect (together.pull_at(at) - sum).length() < 0.001
+      }
+    }
+  }
+}
+
 test "a wave spreads as a ring, and dies away" {
   var field = Field()
   field.send_wave(vec2(2, 0))
