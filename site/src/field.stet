@@ -6,6 +6,7 @@ import ./globe { Polar }
 const wave_count = 6
 const wave_seconds = 3.0
 const wave_speed = 1.5
+const pull_count = 4
 const longest_pull = 2.2
 
 // Something that follows its goal, and wobbles before it settles.
@@ -29,10 +30,24 @@ fn Wave.strength(self, at: Vec2) -> F32 {
 // The field is held at `from`, and drawn toward `to`.
 pub data Drag { from: Vec2, to: Vec2 }
 
+// How far the field has been drawn out from the place where it was gripped.
+pub data Pull { grip: Vec2 = Vec2.zero(), x: Spring = Spring {}, y: Spring = Spring {} }
+
+fn Pull.follow(edit self, reach: Vec2, seconds: F32) {
+  wanted = reach * (longest_pull / max(reach.length(), longest_pull))
+  @x.follow(wanted.x, seconds)
+  @y.follow(wanted.y, seconds)
+}
+
+// A longer pull takes more of the field with it, which keeps the lines from crossing.
+fn Pull.shift(self, at: Vec2) -> Vec2 {
+  reach = Vec2 { x: @x.value, y: @y.value }
+  reach * exp(-(at - @grip).length_squared() / (0.9 + 1.1 * reach.length_squared()))
+}
+
+// It has several pulls, so that one can spring back while the next is made.
 pub type Field {
-  grip: Vec2 = Vec2.zero(),
-  pull_x: Spring = Spring {},
-  pull_y: Spring = Spring {},
+  pulls: [Pull; pull_count] = [Pull {}; pull_count],
   squeeze: Spring = Spring {},
   waves: [Wave; wave_count] = [Wave {}; wave_count],
 }
@@ -41,17 +56,26 @@ pub fn Field.new() -> Field { Field {} }
 
 // `pressure` is how hard it's squeezed from all sides, from 0 to 1.
 pub fn Field.step(edit self, drag: Drag?, pressure: F32, seconds: F32) {
-  var wanted = Vec2.zero()
-  if drag is some(held) {
-    @grip = @grip.mix(held.from, 20 * seconds)
-    reach = held.to - held.from
-    wanted = reach * (longest_pull / max(reach.length(), longest_pull))
+  var held: Int? = none, reach = Vec2.zero()
+  if drag is some(made) and made.to != made.from {
+    held = @take_hold(made.from)
+    reach = made.to - made.from
   }
 
-  @pull_x.follow(wanted.x, seconds)
-  @pull_y.follow(wanted.y, seconds)
+  for k, edit pull in @pulls {
+    pull.follow(if held == k { reach } else { Vec2.zero() }, seconds)
+  }
+
   @squeeze.follow(pressure, seconds)
   for edit wave in @waves { wave.age = min(wave.age + seconds, wave_seconds) }
+}
+
+// Returns the index of the pull at this place. A new one takes the place of the oldest.
+fn Field.take_hold(edit self, grip: Vec2) -> Int {
+  if @pulls.find_where(pull => pull.grip == grip) is some(index) { return index }
+  for k in reverse 1..pull_count { @pulls[k] = @pulls[k - 1] }
+  @pulls[0] = Pull { grip }
+  0
 }
 
 // The new wave takes the place of the oldest.
@@ -60,10 +84,10 @@ pub fn Field.send_wave(edit self, center: Vec2) {
   @waves[0] = Wave { center, age: 0 }
 }
 
-// A longer pull takes more of the field with it, which keeps the lines from crossing.
 fn Field.pull_at(self, at: Vec2) -> Vec2 {
-  pull = Vec2 { x: @pull_x.value, y: @pull_y.value }
-  pull * exp(-(at - @grip).length_squared() / (0.9 + 1.1 * pull.length_squared()))
+  var sum = Vec2.zero()
+  for pull in @pulls { sum += pull.shift(at) }
+  sum
 }
 
 // How hard the field is squeezed or stretched at a place on a resting line.
