@@ -135,6 +135,23 @@ test "shaking again and again gives only red, and squeezing mostly green" {
   expect percent_green(squeezed) >= 60
 }
 
+fn light_from_shaking(steps_apart: Int) -> Int {
+  var world = calm_world(1)
+  for step in 0..10 * steps_per_second {
+    if step % steps_apart == 0 { world.shake() }
+    world.step()
+  }
+
+  energy_spent(world)
+}
+
+test "shaking faster, as by holding the key down, doesn't dim the sky" {
+  set_time_limit(2m)
+
+  // The tenth is for chance.
+  expect light_from_shaking(each(2, 6, 12)) > light_from_shaking(steps_per_second) * 9 / 10
+}
+
 test "a long drag stays mostly green, wherever it starts" {
   set_time_limit(5m)
   var world = calm_world(1)
