@@ -20,6 +20,8 @@ fn Spring.follow(edit self, goal: F32, seconds: F32) {
 // A ring that spreads out from `center`.
 pub data Wave { center: Vec2 = Vec2.zero(), age: F32 = wave_seconds }
 
+fn Wave.is_over(self) -> Bool { @age >= wave_seconds }
+
 // How far ahead of the ring this place is.
 fn Wave.lead(self, at: Vec2) -> F32 { (at - @center).length() - @age * wave_speed }
 
@@ -80,6 +82,9 @@ fn Field.take_hold(edit self, grip: Vec2) -> Int {
 
 // The new wave takes the place of the oldest.
 pub fn Field.send_wave(edit self, center: Vec2) {
+  // No wave is ever cut short.
+  claim every wave in old @waves { wave.is_over() or @waves.any(kept => identical(kept, wave)) }
+
   for k in reverse 1..wave_count { @waves[k] = @waves[k - 1] }
   @waves[0] = Wave { center, age: 0 }
 }
