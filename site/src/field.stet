@@ -3,7 +3,8 @@
 import shading { Vec2, exp, sin, smoothstep }
 import ./globe { Polar }
 
-const wave_count = 6
+// That's room for eight taps a second.
+const wave_count = 24
 const wave_seconds = 3.0
 const wave_speed = 1.5
 const pull_count = 4
@@ -80,13 +81,15 @@ fn Field.take_hold(edit self, grip: Vec2) -> Int {
   0
 }
 
-// The new wave takes the place of the oldest.
+// Nothing is sent on the heels of another wave from the same place, so that a key that's held down
+// leaves room for more. Nor is it if the field is already full of waves.
 pub fn Field.send_wave(edit self, center: Vec2) {
   // No wave is ever cut short.
   claim every wave in old @waves { wave.is_over() or @waves.any(kept => identical(kept, wave)) }
 
-  for k in reverse 1..wave_count { @waves[k] = @waves[k - 1] }
-  @waves[0] = Wave { center, age: 0 }
+  if @waves.any(wave => wave.center == center and wave.age < 0.35) { return }
+  free = @waves.find_where(wave => wave.is_over()) else return
+  @waves[free] = Wave { center, age: 0 }
 }
 
 fn Field.pull_at(self, at: Vec2) -> Vec2 {
@@ -101,7 +104,10 @@ pub fn Field.strain(self, at: Vec2) -> F32 { @pull_at(at).length() + max(@squeez
 // How hard the waves shake it there.
 pub fn Field.shaking(self, at: Vec2) -> F32 {
   var sum: F32 = 0
-  for wave in @waves { sum += wave.strength(at) }
+  for wave in @waves {
+    if not wave.is_over() { sum += wave.strength(at) }
+  }
+
   sum
 }
 
@@ -113,6 +119,7 @@ pub fn Field.bend(self, rest: Polar) -> Vec2 {
 
   var shift = @pull_at(at)
   for wave in @waves {
+    if wave.is_over() { continue }
     away = at - wave.center
     shift += away * (0.075 * sin(wave.lead(at) * 16) * wave.strength(at) / (away.length() + 0.1))
   }

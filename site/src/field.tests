@@ -69,3 +69,12 @@ test "a wave spreads as a ring, and dies away" {
   settle(edit field, none)
   expect field.shaking(vec2(6.5, 0)) == 0
 }
+
+test "at seven taps a second, each one's ring is still there two seconds later" {
+  var field = Field()
+  for k in 0..60 {
+    field.send_wave(vec2(F32(k) * 20, 0))
+    settle(edit field, none, steps: 8)
+    if k >= 14 { expect field.shaking(vec2(F32(k - 14) * 20, 3)) > 0.25 }
+  }
+}
