@@ -1,4 +1,4 @@
-import test_tabs
+import test_tabs { css }
 import ./viewer { open_page }
 
 with test_tabs
@@ -10,4 +10,20 @@ test "the gusts stay off if their key is held a little too long" {
   tab.key_repeat("g")
   tab.key_up("g")
   expect tab.attribute("Gusts", "aria-pressed") == "false"
+}
+
+test "whichever key is held down, the switches change once at the most" {
+  set_time_limit(10m)
+  tab = open_page()
+  key = commands[each(0..commands.size)].keys
+  switched_on = css(`[aria-pressed="true"]`)
+  var seen: List<List<Text>> = [tab.texts(switched_on)]
+  tab.key_down(key)
+  for _ in 0..5 {
+    seen.push(tab.texts(switched_on))
+    tab.key_repeat(key)
+  }
+
+  changes = List.filled_by(5, k => seen[k] != seen[k + 1])
+  expect changes.count(is_changed => is_changed) <= 1
 }
