@@ -20,6 +20,7 @@ var is_explaining = false
 
 pub fn hear_key(event: KeyEvent) {
   chosen = @listener.press(event, commands) else return
+  if event.repeat and chosen is :toggle_wind | :toggle_view { return }
   match chosen {
     :squeeze => session.squeeze()
     :shake => session.shake()
