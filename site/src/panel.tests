@@ -27,3 +27,14 @@ test "whichever key is held down, the switches change once at the most" {
   changes = List.filled_by(5, k => seen[k] != seen[k + 1])
   expect changes.count(is_changed => is_changed) <= 1
 }
+
+test "the explanation opens at its beginning, even if it doesn't fit the window" {
+  set_time_limit(10m)
+  tab = open_page()
+  for (width, height) in [(700, 330), (375, 550), (1280, 720)] {
+    tab.resize(width, height)
+    tab.click("How it works")
+    expect tab.bounding_box(css("dialog h2")).y > tab.bounding_box(css("dialog")).y
+    tab.press("escape")
+  }
+}
