@@ -65,6 +65,8 @@ main > header, .ledger { border-radius: 2rem; background: #07081590; box-shadow:
 .controls button:hover { background: #1d2758e0; }
 .controls button[aria-pressed="true"] { border-color: #4df0a090; color: #a8ffd4; }
 
+dialog h2:focus { outline: none; }
+
 .no-gpu { position: fixed; inset: 45% 0 auto; text-align: center; color: #eafff4; }
 
 @media (max-width: 40rem) {

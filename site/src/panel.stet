@@ -98,7 +98,8 @@ view Controls() {
 view Explanation() {
   <Dialog aria-label="About the lights" on.close={@is_explaining = false}>
     <div class="stack">
-      <h2>"Where the lights come from"</h2>
+      // The focus would otherwise go to Close, and scroll a short window to the end.
+      <h2 tabindex="-1" autofocus>"Where the lights come from"</h2>
       <p>
         "Charged specks spiral along the planet's magnetic lines. Near each pole the field "
         "tightens and turns them back, so they stay above the air, and make no glow."
