@@ -61,7 +61,7 @@ view Ledger() {
 
 fn nest_news(light_wanted: Int?) -> Text {
   wanted = light_wanted else return "Every egg has hatched."
-  "An egg hatches in {wanted.with_commas()} more flashes."
+  "An egg hatches in {wanted.with_noun("more flash", "more flashes")}."
 }
 
 view Controls() {
