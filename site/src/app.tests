@@ -100,6 +100,20 @@ test "the snow and the lake take on the aurora's green, and the trees stand dark
   expect seen_along(tab, boughs, boughs + fir.up * 0.03).blue < starlit_snow.blue - 40
 }
 
+test "the lake reflects a red sky that the zoom has left out of the window" {
+  set_time_limit(10m)
+  tab = open_in_the_dark()
+  for _ in 0..8 { tab.scroll_by(css("canvas"), 0.0, -200.0) }
+  for _ in 0..5 {
+    tab.press("w")
+    pass_time(tab, 1s)
+  }
+
+  look(tab)
+  lake = seen_along(tab, vec2(-0.3, -0.2), vec2(0.3, -0.2), zoom: 2.5)
+  expect lake.red > 70 and lake.red > lake.blue
+}
+
 test "the sun lights the southern sea" {
   set_time_limit(10m)
   tab = open_in_the_dark()

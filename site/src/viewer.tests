@@ -73,8 +73,8 @@ pub fn swipe(tab: BrowserTab, from: Vec2, to: Vec2) {
 }
 
 // The mean color of several points in a row, since any one may fall on a star or between two rays.
-pub fn seen_along(tab: BrowserTab, from: Vec2, to: Vec2) -> Seen {
-  row = List.filled_by(12, k => seen_at(tab, from.mix(to, F32(k) / 11)))
+pub fn seen_along(tab: BrowserTab, from: Vec2, to: Vec2, zoom: F32 = 1) -> Seen {
+  row = List.filled_by(12, k => seen_at(tab, from.mix(to, F32(k) / 11), zoom: zoom))
   Seen {
     red: row.sum(seen => seen.red) / 12,
     green: row.sum(seen => seen.green) / 12,
