@@ -114,6 +114,38 @@ test "the lake reflects a red sky that the zoom has left out of the window" {
   expect lake.red > 70 and lake.red > lake.blue
 }
 
+// Strips of the lake on each side, from its far bank to its near one, four seconds into a squeeze.
+fn lake_at(zoom: F32) -> List<Seen> {
+  tab = open_page()
+  if zoom > 1 { tab.press("f") }
+  if zoom > forest_zoom {
+    for _ in 0..8 { tab.scroll_by(css("canvas"), 0.0, -200.0) }
+  }
+
+  tab.press("s")
+  pass_time(tab, 4s)
+  look(tab)
+  strips = List.filled_by(8, k => {
+    middle = vec2(0, -0.4 + 0.07 * F32(k / 2))
+    seen_along(tab, middle, middle + vec2(if k % 2 == 0 { 0.2 } else { -0.2 }, 0), zoom: zoom)
+  })
+
+  tab.close()
+  strips
+}
+
+test "the lake shows the same reflection at any zoom" {
+  set_time_limit(10m)
+  from_afar = lake_at(1)
+  for zoom in [F32(forest_zoom), 2.5] {
+    for k, near in lake_at(zoom) {
+      // The pixels fall on different parts of the ripples.
+      expect (near.red - from_afar[k].red).abs() < 20
+      expect (near.green - from_afar[k].green).abs() < 20
+    }
+  }
+}
+
 test "the sun lights the southern sea" {
   set_time_limit(10m)
   tab = open_in_the_dark()
