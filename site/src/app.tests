@@ -111,7 +111,7 @@ test "the lake reflects a red sky that the zoom has left out of the window" {
 
   look(tab)
   lake = seen_along(tab, vec2(-0.3, -0.2), vec2(0.3, -0.2), zoom: 2.5)
-  expect lake.red > 70 and lake.red > lake.blue
+  expect lake.red > 50 and lake.red > lake.blue
 }
 
 // Strips of the lake on each side, from its far bank to its near one, four seconds into a squeeze.

@@ -32,17 +32,20 @@ pub fn draw(world: World, lens: Lens, canvas: HTMLCanvasElement) {
     right_light: shed_by(world.glow.overhead(line_count / 2, line_count / 2)),
   }
 
-  sky = draw_sky(edit frame, world, stage)
+  cells = gpu.Buffer.of(world.glow.cells)
+  northern_glow = aurora.smooth(edit frame, cells, :north)
+  southern_glow = aurora.smooth(edit frame, cells, :south)
+  lake_sky = draw_lake_sky(edit frame, northern_glow, stage)
   knots = threads.trace_lines(world.field)
   trails = gpu.Buffer.of(world.belt.specks.map(Trail.of))
   scene = frame.render_to_texture(width, height, transparent, (edit pass) => {
-    pass.camera = camera
-    pass.fill(pixel => pixel.sample(sky, pixel.uv).rgb())
+    draw_sky(edit pass, northern_glow, stage)
+    aurora.draw_curtains(edit pass, southern_glow, :south, stage)
     threads.draw_lines(edit pass, knots, stage)
     threads.draw_trails(edit pass, trails, knots, stage)
     threads.draw_heads(edit pass, trails, knots, stage)
     aurora.draw_sparks(edit pass, world.glow.sparks, stage)
-    draw_land(edit pass, world, sky, stage)
+    draw_land(edit pass, world, lake_sky, stage)
   })
 
   show(frame, scene, stage)
@@ -55,15 +58,16 @@ fn shed_by(light: Light) -> Rgb {
   tint * tint * rgb(0.6, 1.8, 4)
 }
 
-fn draw_sky(edit frame: Frame, world: World, stage: Stage) -> Texture {
-  cells = gpu.Buffer.of(world.glow.cells)
-  northern_glow = aurora.smooth(edit frame, cells, :north)
-  southern_glow = aurora.smooth(edit frame, cells, :south)
-  frame.render_to_texture(frame.width, frame.height, transparent, (edit pass) => {
-    pass.camera = stage.camera
-    pass.fill(pixel => space.color_at(pixel.position_2d(), stage))
-    aurora.draw_curtains(edit pass, northern_glow, :north, stage)
-    aurora.draw_curtains(edit pass, southern_glow, :south, stage)
+fn draw_sky(edit pass: RenderPass, northern_glow: Texture, stage: Stage) {
+  pass.camera = stage.camera
+  pass.fill(pixel => space.color_at(pixel.position_2d(), stage))
+  aurora.draw_curtains(edit pass, northern_glow, :north, stage)
+}
+
+fn draw_lake_sky(edit frame: Frame, northern_glow: Texture, stage: Stage) -> Texture {
+  from_the_lake = Stage { ..stage, camera: planet.reflected, pixel: planet.reflected.size.y / 256 }
+  frame.render_to_texture(512, 256, transparent, (edit pass) => {
+    draw_sky(edit pass, northern_glow, from_the_lake)
   })
 }
 

@@ -1,7 +1,7 @@
 // Draws the planet: mountains, snowy hills and a lake in the polar night, and a sunlit southern
 // sea.
 import graphics { Texture }
-import shading { Rgb, Rgba, Vec2, abs, exp, fract, noise, rgb, sin, smoothstep, sqrt, vec2, white }
+import shading { Camera2d, Rgb, Rgba, Vec2, abs, exp, fract, noise, rgb, sin, smoothstep, sqrt, vec2, white }
 import ./globe { Polar }
 import ./hills { Row }
 import ./stage { Stage }
@@ -9,7 +9,10 @@ import ./stage { Stage }
 // The mountains stand no farther than this from the center.
 pub const outer_radius = 1.3
 
-// `sky` is a picture of all that's behind the planet, for the lake to reflect.
+// The part of the sky that the lake reflects, which may be outside the window.
+pub const reflected = Camera2d { top_left: vec2(-2, -2.7), size: vec2(4, 2) }
+
+// `sky` is a picture of the `reflected` part.
 pub fn color_at(at: Vec2, sky: Texture, stage: Stage) -> Rgba {
   edge = if at.y < 0.1 { -Row.skyline.depth(at) } else { at.length() - 1 }
   mountain = mountains(at, stage)
@@ -70,7 +73,7 @@ fn lake(at: Vec2, sky: Texture, stage: Stage) -> Rgb {
     radius: 1.2 + depth * 2.6 + ripples * 0.1,
   }
 
-  reflection = sky.sample((mirrored.point() - stage.camera.top_left) / stage.camera.size).rgb()
+  reflection = sky.sample((mirrored.point() - reflected.top_left) / reflected.size).rgb()
   rgb(0.002, 0.007, 0.024) * (1 + ripples) + reflection * 0.5
 }
 
