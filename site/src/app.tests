@@ -172,6 +172,19 @@ test "the wheel and a pinch each zoom in, until the lake's near bank fills the w
     > seen_at(tab, snow - vec2(0, 0.04), zoom: 2.5).blue + 40
 }
 
+test "the keys zoom in as far as the wheel does, and out again" {
+  set_time_limit(10m)
+  tab = open_in_the_dark()
+  for (key, zoom) in [("+", F32(2.5)), ("-", F32(1))] {
+    for _ in 0..6 { tab.press(key) }
+    pass_time(tab, 1500ms)
+    look(tab)
+    for dinosaur in sleeping_herd() {
+      expect is_hide(seen_at(tab, above_foot(dinosaur, 0.2), zoom: zoom))
+    }
+  }
+}
+
 fn above_foot(dinosaur: Dinosaur, sizes: F32) -> Vec2 {
   dinosaur.foot() + dinosaur.row.up(dinosaur.along) * (dinosaur.size * sizes)
 }
