@@ -175,7 +175,7 @@ test "the wheel and a pinch each zoom in, until the lake's near bank fills the w
 test "the keys zoom in as far as the wheel does, and out again" {
   set_time_limit(10m)
   tab = open_in_the_dark()
-  for (key, zoom) in [("+", F32(2.5)), ("-", F32(1))] {
+  for (key, zoom) in [("i", F32(2.5)), ("o", F32(1))] {
     for _ in 0..6 { tab.press(key) }
     pass_time(tab, 1500ms)
     look(tab)

@@ -5,13 +5,17 @@ import widgets/shortcuts { Command }
 import widgets/tooltips { Tooltips }
 import ./session
 
-type Action = squeeze | shake | toggle_wind | toggle_view | explain
+const zoom_step = 1.25
+
+type Action = squeeze | shake | toggle_wind | toggle_view | zoom_in | zoom_out | explain
 
 const commands: List<Command<Action>> = [
   Command { id: :squeeze, label: "Squeeze the field", keys: "s" },
   Command { id: :shake, label: "Shake it with waves", keys: "w" },
   Command { id: :toggle_wind, label: "Stop or start the sun's gusts", keys: "g" },
   Command { id: :toggle_view, label: "Visit the forest, or leave it", keys: "f" },
+  Command { id: :zoom_in, label: "Zoom in", keys: "i" },
+  Command { id: :zoom_out, label: "Zoom out", keys: "o" },
   Command { id: :explain, label: "How it works", keys: "?" },
 ]
 
@@ -26,6 +30,8 @@ pub fn hear_key(event: KeyEvent) {
     :shake => session.shake()
     :toggle_wind => session.toggle_wind()
     :toggle_view => session.toggle_view()
+    :zoom_in => session.zoom_by(zoom_step)
+    :zoom_out => session.zoom_by(1.0 / zoom_step)
     :explain => @is_explaining = true
   }
 }

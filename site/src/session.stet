@@ -23,6 +23,8 @@ pub fn toggle_wind() { @world.toggle_wind() }
 
 pub fn toggle_view() { @lens.toggle() }
 
+pub fn zoom_by(factor: F32) { @lens.zoom_by(factor) }
+
 fn place_of(event: PointerEvent) -> Vec2 {
   window = vec2(F32(max(event.width, 1.0)), F32(max(event.height, 1.0)))
   @lens.point_under(vec2(F32(event.x), F32(event.y)), window)
