@@ -31,6 +31,14 @@ test "each color lies in its own bands of height, above the foot of the speck's 
   }
 }
 
+test "each color of light is drawn in its own hue" {
+  (red, green, violet) =
+    (one_unit(:red).color(), one_unit(:green).color(), one_unit(:violet).color())
+  expect red.r > 2 * max(red.g, red.b)
+  expect green.g > 2 * max(green.r, green.b)
+  expect violet.b > violet.r > 2 * violet.g
+}
+
 test "the air never shines with more light than it was given, and goes dark again" {
   var glow = glow_of(5, :north, 30)
   for _ in 0..40 * 60 {
