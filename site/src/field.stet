@@ -3,7 +3,7 @@
 import shading { Vec2, exp, sin, smoothstep }
 import ./globe { Polar }
 
-// That's room for eight taps a second.
+// There's room for the waves of eight taps a second.
 const wave_count = 24
 const wave_seconds = 3.0
 const wave_speed = 1.5
