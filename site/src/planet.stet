@@ -1,7 +1,9 @@
 // Draws the planet: mountains, snowy hills and a lake in the polar night, and a sunlit southern
 // sea.
 import graphics { Texture }
-import shading { Camera2d, Rgb, Rgba, Vec2, abs, exp, fract, noise, rgb, sin, smoothstep, sqrt, vec2, white }
+import shading {
+  Camera2d, Rgb, Rgba, Vec2, abs, exp, fract, noise, rgb, sin, smoothstep, sqrt, vec2, white,
+}
 import ./globe { Polar }
 import ./hills { Row }
 import ./stage { Stage }
