@@ -13,6 +13,12 @@ fn run_for(edit world: World, seconds: Int) {
   for _ in 0..seconds * steps_per_second { world.step() }
 }
 
+test "the world opens with the gusts off, no light, and all nine asleep" {
+  world = World.opening()
+  expect world.belt.light == Tally {} and not world.wind.is_on
+  expect world.herd.count(dinosaur => not dinosaur.is_awake()) == 9
+}
+
 test "a field that's left alone keeps all of its specks, and the sky stays dark" {
   var world = calm_world(1)
   run_for(edit world, 20)
