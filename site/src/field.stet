@@ -13,6 +13,8 @@ const longest_pull = 2.2
 // Something that follows its goal, and wobbles before it settles.
 pub data Spring { value: F32 = 0, speed: F32 = 0 }
 
+spec fn Spring.is_at_rest(self) -> Bool { @value == 0 and @speed == 0 }
+
 fn Spring.follow(edit self, goal: F32, seconds: F32) {
   @speed += ((goal - @value) * 70 - @speed * 7) * seconds
   @value += @speed * seconds
@@ -36,6 +38,8 @@ pub data Drag { from: Vec2, to: Vec2 }
 // How far the field has been drawn out from the place where it was gripped.
 pub data Pull { grip: Vec2 = Vec2.zero(), x: Spring = Spring {}, y: Spring = Spring {} }
 
+spec fn Pull.is_at_rest(self) -> Bool { @x.is_at_rest() and @y.is_at_rest() }
+
 fn Pull.follow(edit self, reach: Vec2, seconds: F32) {
   wanted = reach * (longest_pull / max(reach.length(), longest_pull))
   @x.follow(wanted.x, seconds)
@@ -56,6 +60,12 @@ pub type Field {
 }
 
 pub fn Field.new() -> Field { Field {} }
+
+pub spec fn Field.is_at_rest(self) -> Bool {
+  @pulls.all(pull => pull.is_at_rest())
+    and @squeeze.is_at_rest()
+    and @waves.all(wave => wave.is_over())
+}
 
 // `pressure` is how hard it's squeezed from all sides, from 0 to 1.
 pub fn Field.step(edit self, drag: Drag?, pressure: F32, seconds: F32) {

@@ -1,7 +1,7 @@
 // Everything that moves, one step at a time. picture.stet draws it.
 import random { Rng }
 import shading { Vec2, vec2 }
-import ./belt { Belt }
+import ./belt { Belt, Tally }
 import ./field { Field }
 import ./glow { Glow }
 import ./hand { Hand }
@@ -44,8 +44,23 @@ pub fn World.new(seed: Int) -> World {
   World { belt, rng }
 }
 
+// Nothing is acting on the field, and it isn't moving.
+spec fn World.is_calm(self) -> Bool {
+  @field.is_at_rest() and not @wind.is_on and not @is_held() and @squeeze_left == 0
+}
+
+// There has been no flash, and none is on its way.
+spec fn World.is_untouched(self) -> Bool {
+  @is_calm()
+    and @belt.light == Tally {}
+    and @belt.specks.size == 1200
+    and @belt.specks.all(speck => speck.is_trapped())
+}
+
 // The world as a visitor first sees it, partway through its first gust.
 pub fn World.opening() -> World {
+  claim result.is_untouched()
+
   var world = World(1)
   for _ in 0..6 * steps_per_second { world.step() }
   world
