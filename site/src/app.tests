@@ -11,7 +11,7 @@ import ./lines
 import ./nest { Nest }
 import ./trees
 import ./viewer {
-  Seen, drag, look, open_in_the_dark, open_page, pass_time, point_at, seen_along, seen_at, sky_at,
+  Seen, drag, look, open_in_a_gust, open_page, pass_time, point_at, seen_along, seen_at, sky_at,
   twin_of, units,
 }
 
@@ -19,7 +19,7 @@ with test_tabs
 
 test "the field's lines are drawn on both sides of the planet" {
   set_time_limit(10m)
-  tab = open_in_the_dark()
+  tab = open_page()
   look(tab)
   for line in [30, 31] {
     expect is_outermost_line(tab, lines.place(line, 0.4).point())
@@ -36,7 +36,7 @@ test "a browser with no GPU is told what it needs" {
 
 test "a drag draws the lines away from where they were, on that side alone" {
   set_time_limit(10m)
-  tab = open_in_the_dark()
+  tab = open_page()
   drag(tab, vec2(3.2, -1), vec2(1.8, -0.6))
   pass_time(tab, 3s)
   look(tab)
@@ -52,7 +52,7 @@ test "a drag draws the lines away from where they were, on that side alone" {
 
 test "a drag lights the sky on its own side, with green below and red above" {
   set_time_limit(10m)
-  tab = open_in_the_dark()
+  tab = open_page()
   look(tab)
   expect sky_at(tab, 1, 140).green < 50
 
@@ -67,7 +67,7 @@ test "a drag lights the sky on its own side, with green below and red above" {
 
 test "a press that stays put shakes down a red fringe" {
   set_time_limit(10m)
-  tab = open_in_the_dark()
+  tab = open_page()
 
   // From any nearer, the waves would reach across the pole.
   point_at(tab, vec2(-3.2, -1.5))
@@ -83,7 +83,7 @@ test "the snow and the lake take on the aurora's green, and the trees stand dark
   set_time_limit(10m)
   snow = Row.meadow.point(0.08) + vec2(0, 0.02)
   (mid_lake, lakeside) = (vec2(0.15, -0.37), vec2(0.45, -0.32))
-  tab = open_in_the_dark()
+  tab = open_page()
   look(tab)
   (starlit_snow, dark_lake) = (seen_at(tab, snow), seen_along(tab, mid_lake, lakeside))
   expect starlit_snow.blue > starlit_snow.green + 25 and starlit_snow.blue > dark_lake.blue + 30
@@ -102,7 +102,7 @@ test "the snow and the lake take on the aurora's green, and the trees stand dark
 
 test "the lake reflects a red sky that the zoom has left out of the window" {
   set_time_limit(10m)
-  tab = open_in_the_dark()
+  tab = open_page()
   for _ in 0..8 { tab.scroll_by(css("canvas"), 0.0, -200.0) }
   for _ in 0..5 {
     tab.press("w")
@@ -148,7 +148,7 @@ test "the lake shows the same reflection at any zoom" {
 
 test "the sun lights the southern sea" {
   set_time_limit(10m)
-  tab = open_in_the_dark()
+  tab = open_page()
   look(tab)
   sea = seen_along(tab, vec2(-0.3, 0.88), vec2(0.3, 0.88))
   expect sea.blue > 140 and sea.blue > seen_along(tab, vec2(-0.3, 0.58), vec2(0.3, 0.58)).blue + 40
@@ -156,7 +156,7 @@ test "the sun lights the southern sea" {
 
 test "the wheel and a pinch each zoom in, until the lake's near bank fills the window" {
   set_time_limit(10m)
-  tab = open_in_the_dark()
+  tab = open_page()
   if each(true, false) {
     for _ in 0..8 { tab.scroll_by(css("canvas"), 0.0, -200.0) }
   } else {
@@ -174,7 +174,7 @@ test "the wheel and a pinch each zoom in, until the lake's near bank fills the w
 
 test "the keys zoom in as far as the wheel does, and out again" {
   set_time_limit(10m)
-  tab = open_in_the_dark()
+  tab = open_page()
   for (key, zoom) in [("i", F32(2.5)), ("o", F32(1))] {
     for _ in 0..6 { tab.press(key) }
     pass_time(tab, 1500ms)
@@ -194,7 +194,7 @@ fn is_hide(seen: Seen) -> Bool { seen.red > seen.blue }
 
 test "each dinosaur lies asleep in its place, and a long neck stands up under a bright sky" {
   set_time_limit(10m)
-  tab = open_in_the_dark()
+  tab = open_page()
   look(tab)
   for dinosaur in sleeping_herd() { expect is_hide(seen_at(tab, above_foot(dinosaur, 0.2))) }
 
@@ -208,9 +208,32 @@ test "each dinosaur lies asleep in its place, and a long neck stands up under a 
   expect is_hide(seen_at(tab, back))
 }
 
-test "the page opens on a glow, and its ledger shows the world's own figures" {
+test "the page opens in the dark, with the gusts off and the specks already flying" {
   set_time_limit(10m)
   tab = open_page()
+  expect tab.texts(css(".ledger p"))
+    == ["0 of 9 dinosaurs awake", "An egg hatches in 7,000 more flashes."]
+  expect tab.texts(css(".ledger li"))[1..] == ["0 red", "0 green", "0 violet"]
+  expect tab.attribute("Gusts", "aria-pressed") == "false"
+
+  look(tab)
+  for side in [F32(-1), 1] {
+    expect sky_at(tab, side, 140).green < 50 and sky_at(tab, side, 250).red < 50
+  }
+
+  specks = specks_seen(tab)
+  look(tab)
+  expect specks.size > 0 and specks_seen(tab) != specks
+}
+
+// The points in a row across the field that are brighter than any line.
+fn specks_seen(tab: BrowserTab) -> List<Vec2> {
+  List.filled_by(100, k => vec2(1.8 + F32(k) / 80, -1)).filter(at => seen_at(tab, at).green > 90)
+}
+
+test "a gust lights both sides of the sky, and the ledger shows the world's own figures" {
+  set_time_limit(10m)
+  tab = open_in_a_gust()
   expect units(tab, "green") == twin_of(tab).belt.light.green > 0
   look(tab)
   expect sky_at(tab, 1, 140).green > 100 and sky_at(tab, -1, 140).green > 100
@@ -218,7 +241,7 @@ test "the page opens on a glow, and its ledger shows the world's own figures" {
 
 test "every dinosaur sleeps in the dark, and squeezing wakes them all" {
   set_time_limit(10m)
-  tab = open_in_the_dark()
+  tab = open_page()
   expect tab.texts(css(".herd")) == ["0 of 9 dinosaurs awake"]
 
   tab.click("Squeeze")
@@ -230,7 +253,7 @@ test "every dinosaur sleeps in the dark, and squeezing wakes them all" {
 
 test "the Shake button and its key each make more red than green" {
   set_time_limit(10m)
-  tab = open_in_the_dark()
+  tab = open_page()
   (red, green) = (units(tab, "red"), units(tab, "green"))
   if each(true, false) { tab.click("Shake") } else { tab.press("w") }
   pass_time(tab, 8s)
@@ -239,7 +262,7 @@ test "the Shake button and its key each make more red than green" {
 
 test "the Forest button goes in, its key comes out, and the explanation opens and closes" {
   set_time_limit(10m)
-  tab = open_in_the_dark()
+  tab = open_page()
   tab.click("Forest")
   expect tab.attribute("Forest", "aria-pressed") == "true"
   pass_time(tab, 2s)
@@ -257,7 +280,7 @@ test "the Forest button goes in, its key comes out, and the explanation opens an
 
 test "the eggs lie in their nest until enough light has hatched them all" {
   set_time_limit(20m)
-  tab = open_page()
+  tab = open_in_a_gust()
   look(tab)
   shells = Nest().shells()
   for shell in shells { expect seen_at(tab, shell.center).red > 140 }
@@ -281,7 +304,7 @@ test "the eggs lie in their nest until enough light has hatched them all" {
 
 test "tipped specks circle their lines, the slow ones in amber and the fast ones in blue" {
   set_time_limit(10m)
-  tab = open_page()
+  tab = open_in_a_gust()
   look(tab)
   world = twin_of(tab)
   for is_slow in [true, false] {
@@ -298,7 +321,7 @@ test "tipped specks circle their lines, the slow ones in amber and the fast ones
 
 test "a collision glints where it happened, and the southern air glows too" {
   set_time_limit(10m)
-  tab = open_page()
+  tab = open_in_a_gust()
   look(tab)
 
   // The curtains have faded out this high up, and the speck has moved on.
@@ -315,7 +338,7 @@ test "a collision glints where it happened, and the southern air glows too" {
 
 test "the world is drawn again after the GPU has been lost, and hasn't started over" {
   set_time_limit(10m)
-  tab = open_page()
+  tab = open_in_a_gust()
   pass_time(tab, 8s)
   green = units(tab, "green")
   tab.lose_gpu(missing_for: 1s)

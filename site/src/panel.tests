@@ -6,6 +6,7 @@ with test_tabs
 test "the gusts stay off if their key is held a little too long" {
   set_time_limit(10m)
   tab = open_page()
+  tab.press("g")
   tab.key_down("g")
   tab.key_repeat("g")
   tab.key_up("g")

@@ -1,5 +1,5 @@
 import test_tabs { BrowserTab, css }
-import ./viewer { drag, open_in_the_dark, pass_time, point_at, swipe, units }
+import ./viewer { drag, open_page, pass_time, point_at, swipe, units }
 
 with test_tabs
 
@@ -22,7 +22,7 @@ fn settles(tab: BrowserTab) -> Bool {
 
 test "a drag ends when the mouse's button is lifted, even over a control" {
   set_time_limit(10m)
-  tab = open_in_the_dark()
+  tab = open_page()
   drag(tab, grip, pulled)
   expect is_dragged(tab)
 
@@ -34,7 +34,7 @@ test "a drag ends when the mouse's button is lifted, even over a control" {
 
 test "a drag ends when the finger is lifted or interrupted, and the next finger can drag" {
   set_time_limit(10m)
-  tab = open_in_the_dark()
+  tab = open_page()
   swipe(tab, grip, pulled)
   expect is_dragged(tab)
 
@@ -48,7 +48,7 @@ test "a drag ends when the finger is lifted or interrupted, and the next finger 
 
 test "a second finger lets go of the field, and the first doesn't take it up again" {
   set_time_limit(10m)
-  tab = open_in_the_dark()
+  tab = open_page()
   swipe(tab, grip, pulled)
   expect is_dragged(tab)
 
@@ -62,7 +62,7 @@ test "a second finger lets go of the field, and the first doesn't take it up aga
 
 test "a tap lights the sky, but a pinch or an interrupted touch doesn't" {
   set_time_limit(10m)
-  tab = open_in_the_dark()
+  tab = open_page()
   tab.finger_down(css("canvas"), 500.0, 150.0)
   pass_time(tab, 100ms)
   tab.finger_down(css("canvas"), 530.0, 150.0, finger: 2)
@@ -83,7 +83,7 @@ test "a tap lights the sky, but a pinch or an interrupted touch doesn't" {
 
 test "a drag ends when the button is lifted behind the explanation" {
   set_time_limit(10m)
-  tab = open_in_the_dark()
+  tab = open_page()
   drag(tab, grip, pulled)
   expect is_dragged(tab)
 
@@ -95,7 +95,7 @@ test "a drag ends when the button is lifted behind the explanation" {
 
 test "a drag ends when the viewer leaves the window, where a lift may never be heard" {
   set_time_limit(10m)
-  tab = open_in_the_dark()
+  tab = open_page()
   drag(tab, grip, pulled)
   expect is_dragged(tab)
 

@@ -19,11 +19,12 @@ pub fn open_page() -> BrowserTab {
   tab
 }
 
-// Stops the gusts, and waits for the opening's glow to fade.
-pub fn open_in_the_dark() -> BrowserTab {
+const seconds_into_gust = 6
+
+pub fn open_in_a_gust() -> BrowserTab {
   tab = open_page()
-  tab.click("Gusts")
-  pass_time(tab, 30s)
+  tab.press("g")
+  pass_time(tab, 1s * seconds_into_gust)
   tab
 }
 
@@ -96,14 +97,21 @@ pub fn units(tab: BrowserTab, kind: Str) -> Int {
   figure.replace(",", "").to_int() else panic("the ledger has no number for {kind}")
 }
 
-// A copy of the world on a page that has just opened, which is found by the figures in its ledger.
+// A copy of the world that `open_in_a_gust` has just opened, which is found by the figures in its
+// ledger.
 pub fn twin_of(tab: BrowserTab) -> World {
   shown = ["carried", "red", "green", "violet"].map(kind => units(tab, kind))
-  var world = World.opening()
-  for _ in 0..30 {
-    light = world.belt.light
-    if shown == [world.belt.energy(), light.red, light.green, light.violet] { return world }
-    world.step()
+  var calm = World.opening()
+  for _ in 0..10 {
+    var world = copy calm
+    world.toggle_wind()
+    for _ in 0..seconds_into_gust * 60 + 30 {
+      world.step()
+      light = world.belt.light
+      if shown == [world.belt.energy(), light.red, light.green, light.violet] { return world }
+    }
+
+    calm.step()
   }
 
   panic("the ledger doesn't show the world's figures")

@@ -57,13 +57,11 @@ spec fn World.is_untouched(self) -> Bool {
     and @belt.specks.all(speck => speck.is_trapped())
 }
 
-// The world as a visitor first sees it, partway through its first gust.
+// The world as a visitor first sees it.
 pub fn World.opening() -> World {
   claim result.is_untouched()
 
-  var world = World(1)
-  for _ in 0..6 * steps_per_second { world.step() }
-  world
+  World(1)
 }
 
 // Seconds for the shaders. They start again each hour, before an F32 gets too coarse for them.

@@ -3,7 +3,7 @@ import ./belt { Tally, capacity }
 import ./glow { Light }
 import ./herd { Species }
 
-fn calm_world(seed: Int) -> World {
+fn gusty_world(seed: Int) -> World {
   var world = World(seed)
   world.toggle_wind()
   world
@@ -20,7 +20,7 @@ test "the world opens with the gusts off, no light, and all nine asleep" {
 }
 
 test "a field that's left alone keeps all of its specks, and the sky stays dark" {
-  var world = calm_world(1)
+  var world = World(1)
   run_for(edit world, 20)
   expect world.belt.specks.size == capacity and world.belt.light == Tally {}
 }
@@ -33,7 +33,7 @@ fn drag_inward(edit world: World, from: Vec2) {
 }
 
 test "a drag spills some of the specks, and their light is mostly green" {
-  var world = calm_world(each(1, 2))
+  var world = World(each(1, 2))
   drag_inward(edit world, vec2(3, -1))
   expect capacity / 2 < world.belt.specks.count(speck => speck.is_trapped()) < capacity - 100
 
@@ -42,7 +42,7 @@ test "a drag spills some of the specks, and their light is mostly green" {
 }
 
 test "a drag of just one second is mostly green too" {
-  var world = calm_world(each(1, 2, 3))
+  var world = World(each(1, 2, 3))
   world.press(vec2(2.6, -1))
   for step in 1..=steps_per_second {
     world.drag_to(vec2(2.6 - F32(step) / steps_per_second, -1))
@@ -55,7 +55,7 @@ test "a drag of just one second is mostly green too" {
 }
 
 test "a tap sends a wave, whose light is mostly red" {
-  var world = calm_world(each(1, 2))
+  var world = World(each(1, 2))
   world.press(vec2(-2, -2))
   world.release()
   run_for(edit world, 10)
@@ -82,7 +82,7 @@ test "a press shakes the field if it stays put, and never if it's dragged" (
   lingers: u8,
 ) {
   set_time_limit(5m)
-  var world = calm_world(1), is_shaken = false
+  var world = World(1), is_shaken = false
   from = vec2(2.6, -1)
   is_dragged = stroke.any(offset => offset.abs() > 1)
   world.press(from)
@@ -108,7 +108,7 @@ fn percent_green(world: World) -> Int { 100 * world.belt.light.green / energy_sp
 
 test "a hold gives only red, wherever it is, even if the finger trembles" {
   set_time_limit(5m)
-  var world = calm_world(1)
+  var world = World(1)
   at = places[each(0..places.size)]
   world.press(at)
   world.drag_to(at + each(vec2(0, 0), vec2(0.07, 0)))
@@ -118,7 +118,7 @@ test "a hold gives only red, wherever it is, even if the finger trembles" {
 
 test "a hold is still red when it has used up most of the slow specks around it" {
   set_time_limit(5m)
-  var world = calm_world(1)
+  var world = World(1)
   world.press(vec2(3.3, -1.5))
   run_for(edit world, 150)
   red = world.belt.light.red
@@ -129,7 +129,7 @@ test "a hold is still red when it has used up most of the slow specks around it"
 test "shaking again and again gives only red, and squeezing mostly green" {
   set_time_limit(2m)
   seed = each(1, 2)
-  var shaken = calm_world(seed), squeezed = calm_world(seed)
+  var shaken = World(seed), squeezed = World(seed)
   for _ in 0..30 {
     shaken.shake()
     squeezed.squeeze()
@@ -142,7 +142,7 @@ test "shaking again and again gives only red, and squeezing mostly green" {
 }
 
 fn light_from_shaking(steps_apart: Int) -> Int {
-  var world = calm_world(1)
+  var world = World(1)
   for step in 0..10 * steps_per_second {
     if step % steps_apart == 0 { world.shake() }
     world.step()
@@ -160,7 +160,7 @@ test "shaking faster, as by holding the key down, doesn't dim the sky" {
 
 test "a long drag stays mostly green, wherever it starts" {
   set_time_limit(5m)
-  var world = calm_world(1)
+  var world = World(1)
   from = places[each(0..places.size)]
   world.press(from)
   world.drag_to(from + each(vec2(1, 0), vec2(0, -1)))
@@ -172,7 +172,7 @@ test "a long drag stays mostly green, wherever it starts" {
 }
 
 test "once a drag or a hold is released, no more specks are tipped" {
-  var world = calm_world(1)
+  var world = World(1)
   world.press(vec2(3, -1))
   world.drag_to(each(vec2(3, -1), vec2(1.5, -0.5)))
   run_for(edit world, 2)
@@ -189,7 +189,7 @@ test "once a drag or a hold is released, no more specks are tipped" {
 }
 
 test "a hold that comes just after a drag on the far side doesn't pull" {
-  var world = calm_world(1)
+  var world = World(1)
   drag_inward(edit world, vec2(3, -1))
   for _ in 0..6 { world.step() }
 
@@ -201,7 +201,7 @@ test "a hold that comes just after a drag on the far side doesn't pull" {
 }
 
 test "every speck that a squeeze tips into the air dives, and then the sky is dark again" {
-  var world = calm_world(1)
+  var world = World(1)
   world.squeeze()
   run_for(edit world, 25)
   expect world.belt.specks.count(speck => not speck.is_trapped()) == 0
@@ -212,7 +212,7 @@ test "every speck that a squeeze tips into the air dives, and then the sky is da
 }
 
 test "the sun makes up for the specks that were spilled" {
-  var world = calm_world(1)
+  var world = World(1)
   drag_inward(edit world, vec2(3, -1))
   run_for(edit world, 60)
   expect world.belt.specks.size > capacity - 10
@@ -220,7 +220,7 @@ test "the sun makes up for the specks that were spilled" {
 
 test "the same drag lights the sky as well as ever, each time that the field has had a rest" {
   set_time_limit(5m)
-  var world = calm_world(1), lights = List<Int>()
+  var world = World(1), lights = List<Int>()
   for _ in 0..4 {
     before = energy_spent(world)
     drag_inward(edit world, vec2(3, -1))
@@ -233,7 +233,7 @@ test "the same drag lights the sky as well as ever, each time that the field has
 
 test "the solar wind keeps lighting the sky when nobody touches it" {
   set_time_limit(2m)
-  var world = World(3)
+  var world = gusty_world(3)
   for _ in 0..4 {
     before = world.belt.light.green
     run_for(edit world, 30)
@@ -242,7 +242,7 @@ test "the solar wind keeps lighting the sky when nobody touches it" {
 }
 
 test "a gust stops when the wind is turned off, and another begins when it's turned on" {
-  var world = World(1)
+  var world = gusty_world(1)
   run_for(edit world, 2)
   expect world.wind.pressure() > 0
   world.toggle_wind()
@@ -272,7 +272,7 @@ fn woken_in(edit world: World, seconds: Int) -> List<Species> {
 }
 
 test "none wakes in the dark, the runners stir at a glimmer, and the hunter only under a blaze" {
-  var world = calm_world(each(1, 2, 3))
+  var world = World(each(1, 2, 3))
   expect woken_in(edit world, 5).is_empty()
 
   world.press(vec2(-2.6, -1.5))
@@ -289,7 +289,7 @@ test "none wakes in the dark, the runners stir at a glimmer, and the hunter only
 
 test "a minute of squeezing doesn't leave the belt short of fast specks for good" {
   set_time_limit(2m)
-  var world = calm_world(1)
+  var world = World(1)
   for _ in 0..30 {
     world.squeeze()
     run_for(edit world, 2)
@@ -325,7 +325,7 @@ fn energy_spent(world: World) -> Int { world.belt.received - world.belt.energy()
 
 test "whatever the viewer does, the sky gains no more light than the specks lose" (acts: Acts) {
   set_time_limit(5m)
-  var world = World(1)
+  var world = gusty_world(1)
   for act in acts {
     perform(edit world, act)
     for _ in 0..steps_per_second / 2 {
@@ -352,7 +352,7 @@ fn SkyModel.matches(self, light: F32) -> Bool { (F64(light) - @excited - @shinin
 
 test "through a storm and after it, the sky holds just the ledger's light, less what has faded" {
   set_time_limit(2m)
-  var world = calm_world(2)
+  var world = World(2)
   var red = SkyModel { lasts: 5.0 }, green = SkyModel { lasts: 3.5 }
   var violet = SkyModel { lasts: 2.5 }
   world.squeeze()
