@@ -25,6 +25,15 @@ test "a field that's left alone keeps all of its specks, and the sky stays dark"
   expect world.belt.specks.size == capacity and world.belt.light == Tally {}
 }
 
+test "after an hour untouched, the opening world has all of its specks and its energy" {
+  set_time_limit(15m)
+  var world = World.opening()
+  energy = world.belt.energy()
+  run_for(edit world, 3600)
+  expect world.belt.light == Tally {}
+  expect world.belt.specks.size == 1200 and world.belt.energy() == energy
+}
+
 fn drag_inward(edit world: World, from: Vec2) {
   world.press(from)
   world.drag_to(from * 0.5)
