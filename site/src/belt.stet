@@ -57,7 +57,14 @@ pub fn Belt.step(edit self) -> List<Flash> {
   claim @specks == (old @specks).map(flown).filter(speck => speck.energy > 0)
   claim result == (old @specks).filter_map(next_flash)
   claim result.size == old @energy() - @energy()
-  claim if (old @specks).all(speck => speck.is_trapped()) { result.is_empty() }
+  claim if (old @specks).all(speck => speck.is_trapped()) {
+    result.is_empty() and @specks.all(speck => speck.is_trapped())
+  }
+
+  claim if (old @specks).all(speck => speck.is_trapped() and speck.energy > 0) {
+    @specks.size == old @specks.size
+  }
+
   claim @light.red == old @light.red + result.count(flash => flash.color == :red)
   claim @light.green == old @light.green + result.count(flash => flash.color == :green)
   claim @light.violet == old @light.violet + result.count(flash => flash.color == :violet)
@@ -88,7 +95,7 @@ fn tipped(speck: Speck, drop: Height) -> Speck {
   twin
 }
 
-fn flown(speck: Speck) -> Speck {
+pub fn flown(speck: Speck) -> Speck {
   var twin = speck
   _ = twin.fly(pace.stride(speck))
   twin

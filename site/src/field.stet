@@ -41,13 +41,20 @@ pub data Pull { grip: Vec2 = Vec2.zero(), x: Spring = Spring {}, y: Spring = Spr
 spec fn Pull.is_at_rest(self) -> Bool { @x.is_at_rest() and @y.is_at_rest() }
 
 fn Pull.follow(edit self, reach: Vec2, seconds: F32) {
+  claim if old @is_at_rest() and reach == Vec2.zero() and 0 <= seconds <= 1 { @is_at_rest() }
+
   wanted = reach * (longest_pull / max(reach.length(), longest_pull))
   @x.follow(wanted.x, seconds)
   @y.follow(wanted.y, seconds)
 }
 
+// It's zero, or else not a number, as at a place that isn't one. Neither can tip a speck.
+spec fn is_nothing(shift: Vec2) -> Bool { not (shift.x.abs() > 0 or shift.y.abs() > 0) }
+
 // A longer pull takes more of the field with it, which keeps the lines from crossing.
 fn Pull.shift(self, at: Vec2) -> Vec2 {
+  claim if @is_at_rest() { is_nothing(result) }
+
   reach = Vec2 { x: @x.value, y: @y.value }
   reach * exp(-(at - @grip).length_squared() / (0.9 + 1.1 * reach.length_squared()))
 }
@@ -69,6 +76,10 @@ pub spec fn Field.is_at_rest(self) -> Bool {
 
 // `pressure` is how hard it's squeezed from all sides, from 0 to 1.
 pub fn Field.step(edit self, drag: Drag?, pressure: F32, seconds: F32) {
+  claim if old @is_at_rest() and drag is none and pressure == 0 and 0 <= seconds <= 1 {
+    @is_at_rest()
+  }
+
   var held: Int? = none, reach = Vec2.zero()
   if drag is some(made) and made.to != made.from {
     held = @take_hold(made.from)
@@ -103,16 +114,29 @@ pub fn Field.send_wave(edit self, center: Vec2) {
 }
 
 fn Field.pull_at(self, at: Vec2) -> Vec2 {
+  claim if @is_at_rest() { is_nothing(result) }
+
   var sum = Vec2.zero()
-  for pull in @pulls { sum += pull.shift(at) }
+  for pull in @pulls {
+    invariant if @is_at_rest() { is_nothing(sum) }
+
+    sum += pull.shift(at)
+  }
+
   sum
 }
 
 // How hard the field is squeezed or stretched at a place on a resting line.
-pub fn Field.strain(self, at: Vec2) -> F32 { @pull_at(at).length() + max(@squeeze.value, 0) }
+pub fn Field.strain(self, at: Vec2) -> F32 {
+  claim if @is_at_rest() { not (result > 0) }
+
+  @pull_at(at).length() + max(@squeeze.value, 0)
+}
 
 // How hard the waves shake it there.
 pub fn Field.shaking(self, at: Vec2) -> F32 {
+  claim if @is_at_rest() { result == 0 }
+
   var sum: F32 = 0
   for wave in @waves {
     if not wave.is_over() { sum += wave.strength(at) }

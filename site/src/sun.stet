@@ -17,6 +17,7 @@ expect 4 * shares.sum() == capacity
 // The emptier the belt is, the faster it fills: by about a tenth of its room each second.
 pub fn refill(edit belt: Belt, edit rng: Rng) {
   claim belt.light == old belt.light and belt.specks.size >= old belt.specks.size
+  claim if old belt.specks.size == capacity { identical(belt, old belt) }
   claim every k, speck in belt.specks {
     if k < old belt.specks.size { speck == (old belt.specks)[k] } else { speck.is_trapped() }
   }
@@ -49,8 +50,8 @@ pub fn new_speck(line: Line, is_slow: Bool, edit rng: Rng) -> Speck {
 
 // Each speck has already flown for a while, so that they don't all start over the equator.
 pub fn full_belt(edit rng: Rng) -> Belt {
-  claim result.specks.size == 1200 and result.specks.all(speck => speck.is_trapped())
-  claim result.light == Tally {}
+  claim result.specks.all(speck => speck.is_trapped() and speck.energy > 0)
+  claim result.specks.size == 1200 and result.light == Tally {}
 
   var full = Belt()
   for _ in 0..capacity {

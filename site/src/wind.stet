@@ -30,5 +30,6 @@ pub fn Wind.step(edit self, seconds: F32, edit rng: Rng) {
 }
 
 pub fn Wind.pressure(self) -> F32 {
+  if not @is_on { return 0 }
   @strength * smoothstep(0, 1.5, @age) * smoothstep(gust_seconds, gust_seconds - 3, @age)
 }

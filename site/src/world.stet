@@ -54,7 +54,7 @@ spec fn World.is_untouched(self) -> Bool {
   @is_calm()
     and @belt.light == Tally {}
     and @belt.specks.size == 1200
-    and @belt.specks.all(speck => speck.is_trapped())
+    and @belt.specks.all(speck => speck.is_trapped() and speck.energy > 0)
 }
 
 // The world as a visitor first sees it.
@@ -77,12 +77,14 @@ pub fn World.press(edit self, at: Vec2) {
 
 pub fn World.drag_to(edit self, at: Vec2) {
   claim @is_held() == old @is_held()
+  claim if old @is_untouched() { @is_untouched() }
 
   @hand.move_to(at)
 }
 
 pub fn World.release(edit self) {
   claim not @is_held()
+  claim if old @is_untouched() { @is_untouched() }
 
   @hand.lift(edit @field)
 }
@@ -90,6 +92,7 @@ pub fn World.release(edit self) {
 // Ends a press without taking it for a tap.
 pub fn World.cancel_press(edit self) {
   claim not @is_held()
+  claim if old @is_untouched() { @is_untouched() }
 
   @hand = Hand()
 }
@@ -107,6 +110,17 @@ pub fn World.toggle_wind(edit self) { @wind.toggle() }
 
 pub fn World.step(edit self) {
   claim @is_held() == old @is_held()
+
+  // A calm world stays calm, and tips nothing: its specks only fly, and any new ones are trapped.
+  spec flown = (old @belt.specks).map(belt.flown).filter(speck => speck.energy > 0)
+  claim if old @is_calm() { @is_calm() and @belt.specks.size >= flown.size }
+  claim if old @is_calm() {
+    every k, speck in @belt.specks {
+      if k < flown.size { speck == flown[k] } else { speck.is_trapped() }
+    }
+  }
+
+  claim if old @is_untouched() { @is_untouched() and @belt.energy() == old @belt.energy() }
 
   @steps += 1
   @disturb_field()
