@@ -13,11 +13,14 @@ const longest_pull = 2.2
 // Something that follows its goal, and wobbles before it settles.
 pub data Spring { value: F32 = 0, speed: F32 = 0 }
 
-spec fn Spring.is_at_rest(self) -> Bool { @value == 0 and @speed == 0 }
+fn Spring.is_at_rest(self) -> Bool { @value == 0 and @speed == 0 }
 
 fn Spring.follow(edit self, goal: F32, seconds: F32) {
   @speed += ((goal - @value) * 70 - @speed * 7) * seconds
   @value += @speed * seconds
+
+  // The wobble would otherwise shrink forever, and the field would never be at rest again.
+  if (goal - @value).abs() + @speed.abs() < 0.00001 { self = Spring { value: goal } }
 }
 
 // A ring that spreads out from `center`.
@@ -38,7 +41,7 @@ pub data Drag { from: Vec2, to: Vec2 }
 // How far the field has been drawn out from the place where it was gripped.
 pub data Pull { grip: Vec2 = Vec2.zero(), x: Spring = Spring {}, y: Spring = Spring {} }
 
-spec fn Pull.is_at_rest(self) -> Bool { @x.is_at_rest() and @y.is_at_rest() }
+fn Pull.is_at_rest(self) -> Bool { @x.is_at_rest() and @y.is_at_rest() }
 
 fn Pull.follow(edit self, reach: Vec2, seconds: F32) {
   claim if old @is_at_rest() and reach == Vec2.zero() and 0 <= seconds <= 1 { @is_at_rest() }
@@ -68,7 +71,7 @@ pub type Field {
 
 pub fn Field.new() -> Field { Field {} }
 
-pub spec fn Field.is_at_rest(self) -> Bool {
+pub fn Field.is_at_rest(self) -> Bool {
   @pulls.all(pull => pull.is_at_rest())
     and @squeeze.is_at_rest()
     and @waves.all(wave => wave.is_over())

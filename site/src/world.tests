@@ -347,6 +347,22 @@ test "whatever the viewer does, the sky gains no more light than the specks lose
   }
 }
 
+test "whatever the viewer has done, the field is at rest eight seconds after it stops" (
+  acts: Acts,
+) {
+  set_time_limit(5m)
+  var world = World(1)
+  for act in acts {
+    perform(edit world, act)
+    for _ in 0..steps_per_second / 2 { world.step() }
+  }
+
+  world.release()
+  if world.wind.is_on { world.toggle_wind() }
+  run_for(edit world, 8)
+  expect world.field.is_at_rest()
+}
+
 // A plain model of one color in the whole sky, which knows nothing but the ledger's figure.
 data SkyModel { lasts: F64, counted: Int = 0, excited: F64 = 0.0, shining: F64 = 0.0 }
 
