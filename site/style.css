@@ -6,7 +6,7 @@ canvas { position: fixed; inset: 0; width: 100%; height: 100%; touch-action: non
 canvas:active { cursor: grabbing; }
 
 /* The words lie over the picture, and a drag goes through them. */
-main > header, main > footer {
+main > header, main > footer, .invitation {
   position: fixed;
   padding: 1rem 1.25rem;
   color: #b4c0e0;
@@ -28,6 +28,20 @@ main > footer {
 h1, .herd { margin: 0 0 0.3rem; color: #eafff4; font: italic 1.3rem/1.2 Georgia, serif; }
 .herd { font-size: 1.1rem; }
 main > header, .ledger { border-radius: 2rem; background: #07081590; box-shadow: 0 0 2rem 1.5rem #07081590; }
+
+/* It lies in the empty air, where the aurora will be. */
+.invitation {
+  inset: max(6.5rem, 50% - min(28vh, 29vw)) 0 auto;
+  width: fit-content;
+  margin: 0 auto;
+  padding: 0.25em 0.8em;
+  border-radius: 2rem;
+  color: #fff4d6;
+  background: #070815b0;
+  box-shadow: 0 0 1rem 0.25rem #070815b0;
+  font: italic clamp(1.35rem, 4.2vmin, 2.5rem)/1.2 Georgia, serif;
+  text-align: center;
+}
 
 .ledger ul {
   display: flex;

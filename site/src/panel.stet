@@ -3,6 +3,7 @@ import icons { Icon }
 import widgets/dialog { Dialog }
 import widgets/shortcuts { Command }
 import widgets/tooltips { Tooltips }
+import ./belt { Tally }
 import ./session
 
 const zoom_step = 1.25
@@ -41,6 +42,9 @@ pub view Panel() {
     <h1>"Lights for the Long Night"</h1>
     <p>"Drag the field to squeeze it."<br/>"Tap to shake it."</p>
   </header>
+  if session.world.belt.light == Tally {} {
+    <p class="invitation">"Drag the field to light the sky."</p>
+  }
   <footer>
     <Ledger/>
     <Controls/>

@@ -1,7 +1,38 @@
-import test_tabs { css }
-import ./viewer { open_page }
+import test_tabs { BrowserTab, css }
+import ./viewer { open_page, pass_time, units }
 
 with test_tabs
+
+const invitation = "Drag the field to light the sky."
+
+fn flashes(tab: BrowserTab) -> Int {
+  units(tab, "red") + units(tab, "green") + units(tab, "violet")
+}
+
+test "the invitation shows until the first flash, which comes within five seconds of Gusts" {
+  set_time_limit(10m)
+  tab = open_page()
+  tab.click("Gusts")
+  expect tab.is_visible(invitation)
+  for _ in 0..50 {
+    pass_time(tab, 100ms)
+    expect tab.is_visible(invitation) == (flashes(tab) == 0)
+  }
+
+  expect flashes(tab) > 0
+}
+
+test "one press of S wakes all nine, and the invitation isn't back when they sleep again" {
+  set_time_limit(10m)
+  tab = open_page()
+  tab.press("s")
+  pass_time(tab, 5s)
+  expect tab.texts(css(".herd")) == ["9 of 9 dinosaurs awake"] and not tab.is_visible(invitation)
+
+  pass_time(tab, 1m)
+  expect tab.texts(css(".herd")) == ["0 of 9 dinosaurs awake"] and not tab.is_visible(invitation)
+  expect tab.attribute("Gusts", "aria-pressed") == "false"
+}
 
 test "the gusts stay off if their key is held a little too long" {
   set_time_limit(10m)

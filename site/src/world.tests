@@ -296,6 +296,21 @@ test "none wakes in the dark, the runners stir at a glimmer, and the hunter only
   expect not world.herd.any(dinosaur => dinosaur.is_awake())
 }
 
+test "whenever it comes, the first squeeze wakes all nine, and the first gust gives light" {
+  set_time_limit(2m)
+  var waiting = World.opening()
+  for _ in 0..40 {
+    var squeezed = copy waiting, gusty = copy waiting
+    squeezed.squeeze()
+    gusty.toggle_wind()
+    run_for(edit squeezed, 5)
+    run_for(edit gusty, 5)
+    expect squeezed.herd.count(dinosaur => dinosaur.is_awake()) == 9 and energy_spent(gusty) > 0
+
+    waiting.step()
+  }
+}
+
 test "a minute of squeezing doesn't leave the belt short of fast specks for good" {
   set_time_limit(2m)
   var world = World(1)
