@@ -208,7 +208,7 @@ test "each dinosaur lies asleep in its place, and a long neck stands up under a 
   expect is_hide(seen_at(tab, back))
 }
 
-test "the page opens in the dark, with the gusts off and the specks already flying" {
+test "the page opens in the dark, with the sleepers in plain sight and the specks flying" {
   set_time_limit(10m)
   tab = open_page()
   expect tab.texts(css(".ledger p"))
@@ -219,6 +219,11 @@ test "the page opens in the dark, with the gusts off and the specks already flyi
   look(tab)
   for side in [F32(-1), 1] {
     expect sky_at(tab, side, 140).green < 50 and sky_at(tab, side, 250).red < 50
+  }
+
+  snow = seen_at(tab, Row.meadow.point(0) + vec2(0, 0.1))
+  for dinosaur in sleeping_herd() {
+    expect seen_at(tab, above_foot(dinosaur, 0.2)).red > max(snow.red + 60, 130)
   }
 
   specks = specks_seen(tab)

@@ -87,7 +87,9 @@ fn Figure.color_at(self, at: Vec2, bones: gpu.Buffer<Bone>, stage: Stage) -> Rgb
   // The hide faces the sky wherever a point just above it is nearer to the open air.
   skyward = (@distance(own + vec2(0, 0.09), bones) - distance) / 0.09
   stripes = smoothstep(0.1, 0.7, sin(own.x * 30 + sin(own.y * 14))) * saturate(skyward)
-  light = stage.light_on(at) * 0.5 + gray(0.075 + stage.aurora_light(at).g * 0.55)
+
+  // Even under a dark sky, there's enough light to see the sleepers by.
+  light = stage.light_on(at) * 0.5 + gray(max(0.075 + stage.aurora_light(at).g * 0.55, 0.24))
   rim = stage.light_on(at) * (smoothstep(-0.035, 0, distance) * saturate(skyward))
   hide = @hide * light * ((0.85 + 0.65 * skyward) * (1 - 0.35 * stripes)) + rim
   alpha = cover + around.a * (1 - cover)
