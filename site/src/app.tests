@@ -42,7 +42,7 @@ test "a drag draws the lines away from where they were, on that side alone" {
   look(tab)
   var field = Field()
   for _ in 0..180 {
-    field.step(Drag { from: vec2(3.2, -1), to: vec2(1.8, -0.6) }, 0, 1.0 / 60)
+    field.step(Drag { from: vec2(3.2, -1), to: vec2(1.8, -0.6) }, [], 0, 1.0 / 60)
   }
 
   expect is_outermost_line(tab, field.bend(lines.place(30, 0.4)))

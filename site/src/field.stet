@@ -1,6 +1,6 @@
 // How the magnetic field is pushed out of shape: by a drag, by a squeeze from all sides, and by
 // waves. The shaders bend the lines by the same numbers that decide which specks are tipped.
-import shading { Vec2, exp, sin, smoothstep }
+import shading { Vec2, exp, sin, smoothstep, vec2 }
 import ./globe { Polar }
 
 // There's room for the waves of eight taps a second.
@@ -62,9 +62,17 @@ fn Pull.shift(self, at: Vec2) -> Vec2 {
   reach * exp(-(at - @grip).length_squared() / (0.9 + 1.1 * reach.length_squared()))
 }
 
-// It has several pulls, so that one can spring back while the next is made.
+// A push on one side of the field is a firm drag toward the planet.
+pub table Side | grip: Vec2   | reach: Vec2 {
+  left         | vec2(-3, -1) | vec2(1.2, 0.4)
+  right        | vec2(3, -1)  | vec2(-1.2, 0.4)
+}
+
+// It has several pulls for drags, so that one can spring back while the next is made, and one for a
+// push on each side.
 pub type Field {
   pulls: [Pull; pull_count] = [Pull {}; pull_count],
+  sides: [Pull; 2] = [Pull { grip: Side.left.grip }, Pull { grip: Side.right.grip }],
   squeeze: Spring = Spring {},
   waves: [Wave; wave_count] = [Wave {}; wave_count],
 }
@@ -73,15 +81,15 @@ pub fn Field.new() -> Field { Field {} }
 
 pub fn Field.is_at_rest(self) -> Bool {
   @pulls.all(pull => pull.is_at_rest())
+    and @sides.all(pull => pull.is_at_rest())
     and @squeeze.is_at_rest()
     and @waves.all(wave => wave.is_over())
 }
 
 // `pressure` is how hard it's squeezed from all sides, from 0 to 1.
-pub fn Field.step(edit self, drag: Drag?, pressure: F32, seconds: F32) {
-  claim if old @is_at_rest() and drag is none and pressure == 0 and 0 <= seconds <= 1 {
-    @is_at_rest()
-  }
+pub fn Field.step(edit self, drag: Drag?, pushed: [Side], pressure: F32, seconds: F32) {
+  spec is_left_alone = drag is none and pushed.is_empty() and pressure == 0
+  claim if old @is_at_rest() and is_left_alone and 0 <= seconds <= 1 { @is_at_rest() }
 
   var held: Int? = none, reach = Vec2.zero()
   if drag is some(made) and made.to != made.from {
@@ -91,6 +99,10 @@ pub fn Field.step(edit self, drag: Drag?, pressure: F32, seconds: F32) {
 
   for k, edit pull in @pulls {
     pull.follow(if held == k { reach } else { Vec2.zero() }, seconds)
+  }
+
+  for side in Side.all {
+    @sides[Int(side)].follow(if pushed.has(side) { side.reach } else { Vec2.zero() }, seconds)
   }
 
   @squeeze.follow(pressure, seconds)
@@ -129,11 +141,14 @@ fn Field.pull_at(self, at: Vec2) -> Vec2 {
   sum
 }
 
-// How hard the field is squeezed or stretched at a place on a resting line.
+fn Field.push_at(self, at: Vec2) -> Vec2 { @sides[0].shift(at) + @sides[1].shift(at) }
+
+// How hard the field is squeezed or stretched at a place on a resting line. A drag against a push
+// adds to it, though the two may leave the lines where they were.
 pub fn Field.strain(self, at: Vec2) -> F32 {
   claim if @is_at_rest() { not (result > 0) }
 
-  @pull_at(at).length() + max(@squeeze.value, 0)
+  @pull_at(at).length() + @push_at(at).length() + max(@squeeze.value, 0)
 }
 
 // How hard the waves shake it there.
@@ -154,7 +169,7 @@ pub fn Field.bend(self, rest: Polar) -> Vec2 {
   (at, clearance) = (rest.point(), rest.clearance())
   if clearance <= 0 { return at }
 
-  var shift = @pull_at(at)
+  var shift = @pull_at(at) + @push_at(at)
   for wave in @waves {
     if wave.is_over() { continue }
     away = at - wave.center

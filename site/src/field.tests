@@ -2,8 +2,14 @@ import shading { vec2 }
 import ./lines
 import ./speck { Line }
 
-fn settle(edit field: Field, drag: Drag?, pressure: F32 = 0, steps: Int = 240) {
-  for _ in 0..steps { field.step(drag, pressure, 1.0 / 60) }
+fn settle(
+  edit field: Field,
+  drag: Drag?,
+  pushed: [Side] = [],
+  pressure: F32 = 0,
+  steps: Int = 240,
+) {
+  for _ in 0..steps { field.step(drag, pushed, pressure, 1.0 / 60) }
 }
 
 test "a line follows the hand, leaves the far side alone, and springs back" {
@@ -23,7 +29,7 @@ test "nothing moves a line into the air or out of it" (line: Line, along: u8, ha
   to = vec2(F32(hand[2]), F32(hand[3])) / 10
   var field = Field()
   field.send_wave(from)
-  settle(edit field, Drag { from, to }, pressure: 1, steps: 25)
+  settle(edit field, Drag { from, to }, pushed: Side.all[..each(0, 2)], pressure: 1, steps: 25)
 
   rest = lines.place(line, F32(along) / 255)
   if rest.clearance() <= 0 {

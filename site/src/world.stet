@@ -2,13 +2,14 @@
 import random { Rng }
 import shading { Vec2, vec2 }
 import ./belt { Belt, Tally }
-import ./field { Field }
+import ./field { Field, Side }
 import ./glow { Glow }
 import ./hand { Hand }
 import ./herd { Dinosaur, sleeping_herd }
 import ./journeys
 import ./nest { Nest }
 import ./pace { step_seconds, steps_per_second }
+import ./push { Push }
 import ./spill
 import ./sun
 import ./wind { Wind }
@@ -24,6 +25,7 @@ pub type World {
   pub readonly nest: Nest = Nest(),
   pub readonly wind: Wind = Wind(),
   hand: Hand = Hand(),
+  pushes: [Push; 2] = [Push(); 2],
   squeeze_left: F32 = 0,
   steps: Int = 0,
   rng: Rng,
@@ -46,7 +48,11 @@ pub fn World.new(seed: Int) -> World {
 
 // Nothing is acting on the field, and it isn't moving.
 spec fn World.is_calm(self) -> Bool {
-  @field.is_at_rest() and not @wind.is_on and not @is_held() and @squeeze_left == 0
+  @field.is_at_rest()
+    and not @wind.is_on
+    and not @is_held()
+    and @squeeze_left == 0
+    and not @pushes.any(push => push.is_on())
 }
 
 // There has been no flash, and none is on its way.
@@ -100,6 +106,15 @@ pub fn World.cancel_press(edit self) {
 // Squeezes the whole field for a moment.
 pub fn World.squeeze(edit self) { @squeeze_left = squeeze_seconds }
 
+// Squeezes one side of the field, for a moment or for as long as it's held.
+pub fn World.hold_side(edit self, side: Side) { @pushes[Int(side)].hold() }
+
+pub fn World.release_side(edit self, side: Side) {
+  claim if old @is_untouched() { @is_untouched() }
+
+  @pushes[Int(side)].lift()
+}
+
 // Sends a wave through each side of the field.
 pub fn World.shake(edit self) {
   @field.send_wave(vec2(-2.2, -1.7))
@@ -138,5 +153,7 @@ fn World.disturb_field(edit self) {
   @wind.step(step_seconds, edit @rng)
   @squeeze_left = max(@squeeze_left - step_seconds, 0)
   pressure = if @squeeze_left > 0 { squeeze_pressure } else { @wind.pressure() }
-  @field.step(@hand.drag, pressure, step_seconds)
+  pushed = Side.all.filter(side => @pushes[Int(side)].is_on())
+  @field.step(@hand.drag, pushed, pressure, step_seconds)
+  for edit push in @pushes { push.step(step_seconds) }
 }

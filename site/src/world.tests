@@ -323,8 +323,88 @@ test "a minute of squeezing doesn't leave the belt short of fast specks for good
   expect world.belt.specks.count(speck => not speck.is_slow()) > capacity / 2 - 20
 }
 
+fn push_once(edit world: World, side: Side) {
+  world.hold_side(side)
+  world.release_side(side)
+}
+
+fn glow_on(world: World, side: Side) -> F32 {
+  world.glow.overhead(if side == :left { 0 } else { 16 }, 16).total()
+}
+
+fn strained_sides(world: World) -> List<Side> {
+  Side.all.filter(side => world.field.strain(side.grip) > 1)
+}
+
+test "a push lights its own side of the sky, mostly in green, and wakes some dinosaurs" {
+  set_time_limit(2m)
+  (side, other) = each((Side.left, Side.right), (Side.right, Side.left))
+  var world = World.opening()
+  run_for(edit world, each(0..5))
+  push_once(edit world, side)
+  run_for(edit world, 4)
+  expect glow_on(world, side) >= 5 * glow_on(world, other)
+  expect world.herd.any(dinosaur => dinosaur.is_awake())
+
+  run_for(edit world, 11)
+  expect energy_spent(world) >= 1000 and percent_green(world) > 50
+}
+
+test "a push lasts two seconds, or until its key is lifted, however the key repeats" {
+  var world = World(1)
+  steps_held = each(0, 60, 300)
+  world.hold_side(:left)
+  for step in 0..max(steps_held, 115) {
+    if step < steps_held { world.hold_side(:left) } else { world.release_side(:left) }
+    world.step()
+  }
+
+  expect strained_sides(world) == [:left]
+  world.release_side(:left)
+  for _ in 0..20 { world.step() }
+  expect strained_sides(world).is_empty()
+}
+
+test "each side is held and let go by itself" {
+  var world = World(1)
+  for side in Side.all { world.hold_side(side) }
+  run_for(edit world, 4)
+  expect strained_sides(world) == [:left, :right]
+
+  world.release_side(:left)
+  run_for(edit world, 1)
+  expect strained_sides(world) == [:right]
+}
+
+test "a push on the left leaves a drag, a squeeze and waves on the right as they were" {
+  var plain = World(1)
+  plain.press(vec2(3, -1))
+  plain.drag_to(vec2(1.5, -0.5))
+  plain.squeeze()
+  plain.shake()
+  var pushed = copy plain
+  push_once(edit pushed, :left)
+  for _ in 0..4 * steps_per_second {
+    plain.step()
+    pushed.step()
+    expect (pushed.field.strain(vec2(3, -1)) - plain.field.strain(vec2(3, -1))).abs() < 0.001
+    expect pushed.field.shaking(vec2(3, -1)) == plain.field.shaking(vec2(3, -1))
+  }
+
+  expect strained_sides(pushed) == [:right]
+}
+
 // One thing that a viewer does. A place is in thirtieths of the planet's radius.
-type Act = press(x: i8, y: i8) | drag_to(x: i8, y: i8) | release | squeeze | shake | toggle_wind
+type Act =
+  | press(x: i8, y: i8)
+  | drag_to(x: i8, y: i8)
+  | release
+  | squeeze
+  | shake
+  | toggle_wind
+  | hold_side(Side)
+  | release_side(Side)
+
 type Acts = List<Act> where it.size <= 6
 
 fn perform(edit world: World, act: Act) {
@@ -335,6 +415,19 @@ fn perform(edit world: World, act: Act) {
     :squeeze => world.squeeze()
     :shake => world.shake()
     :toggle_wind => world.toggle_wind()
+    :hold_side(side) => world.hold_side(side)
+    :release_side(side) => world.release_side(side)
+  }
+}
+
+test "nothing but its own release ends the push on a side that's held" (acts: Acts) {
+  set_time_limit(5m)
+  var world = World(1)
+  world.hold_side(:left)
+  for act in acts {
+    if act != :release_side(:left) { perform(edit world, act) }
+    for _ in 0..steps_per_second / 2 { world.step() }
+    expect strained_sides(world).has(:left)
   }
 }
 
@@ -373,6 +466,7 @@ test "whatever the viewer has done, the field is at rest eight seconds after it 
   }
 
   world.release()
+  for side in Side.all { world.release_side(side) }
   if world.wind.is_on { world.toggle_wind() }
   run_for(edit world, 8)
   expect world.field.is_at_rest()
