@@ -34,18 +34,22 @@ test "a browser with no GPU is told what it needs" {
   expect open_tab("/").is_visible("This page needs WebGPU.")
 }
 
+fn dragged_field() -> Field {
+  var field = Field()
+  for _ in 0..180 {
+    field.step(Drag { from: vec2(3.2, -1), to: vec2(1.8, -0.6) }, [], 0, 1.0 / 60)
+  }
+
+  field
+}
+
 test "a drag draws the lines away from where they were, on that side alone" {
   set_time_limit(10m)
   tab = open_page()
   drag(tab, vec2(3.2, -1), vec2(1.8, -0.6))
   pass_time(tab, 3s)
   look(tab)
-  var field = Field()
-  for _ in 0..180 {
-    field.step(Drag { from: vec2(3.2, -1), to: vec2(1.8, -0.6) }, [], 0, 1.0 / 60)
-  }
-
-  expect is_outermost_line(tab, field.bend(lines.place(30, 0.4)))
+  expect is_outermost_line(tab, dragged_field().bend(lines.place(30, 0.4)))
   expect not is_outermost_line(tab, lines.place(30, 0.4).point())
   expect is_outermost_line(tab, lines.place(31, 0.4).point())
 }
@@ -63,6 +67,32 @@ test "a drag lights the sky on its own side, with green below and red above" {
   expect low.green > 130 and low.green > low.red + 50 and low.green > low.blue
   expect high.red > 70 and high.red > high.green + 20
   expect low.green > sky_at(tab, -1, 140).green + 40
+}
+
+test "an arrow key lights the sky on its own side" {
+  set_time_limit(10m)
+  (key, side) = each(("left", F32(-1)), ("right", F32(1)))
+  tab = open_page()
+  tab.press(key)
+  pass_time(tab, 4s)
+  look(tab)
+
+  // A pixel's light goes by the 2.2th power of its value.
+  (near, far) = (sky_at(tab, side, 140).green, sky_at(tab, -side, 140).green)
+  expect near > 130 and F64(near).pow(2.2) >= 5.0 * F64(far).pow(2.2)
+  expect tab.texts(css(".herd")) != ["0 of 9 dinosaurs awake"]
+}
+
+test "an arrow key lights one side while the pointer goes on holding the other" {
+  set_time_limit(10m)
+  tab = open_page()
+  drag(tab, vec2(3.2, -1), vec2(1.8, -0.6))
+  tab.press("left")
+  pass_time(tab, 4s)
+  look(tab)
+  expect sky_at(tab, -1, 140).green > 130 and sky_at(tab, 1, 140).green > 130
+  expect is_outermost_line(tab, dragged_field().bend(lines.place(30, 0.4)))
+  expect not is_outermost_line(tab, lines.place(30, 0.4).point())
 }
 
 test "a press that stays put shakes down a red fringe" {

@@ -63,9 +63,9 @@ fn Pull.shift(self, at: Vec2) -> Vec2 {
 }
 
 // A push on one side of the field is a firm drag toward the planet.
-pub table Side | grip: Vec2   | reach: Vec2 {
-  left         | vec2(-3, -1) | vec2(1.2, 0.4)
-  right        | vec2(3, -1)  | vec2(-1.2, 0.4)
+pub table Side | grip: Vec2     | reach: Vec2 {
+  left         | vec2(-3.2, -1) | vec2(1.4, 0.4)
+  right        | vec2(3.2, -1)  | vec2(-1.4, 0.4)
 }
 
 // It has several pulls for drags, so that one can spring back while the next is made, and one for a

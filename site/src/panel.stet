@@ -4,14 +4,25 @@ import widgets/dialog { Dialog }
 import widgets/shortcuts { Command }
 import widgets/tooltips { Tooltips }
 import ./belt { Tally }
+import ./field { Side }
 import ./session
 
 const zoom_step = 1.25
 
-type Action = squeeze | shake | toggle_wind | toggle_view | zoom_in | zoom_out | explain
+type Action =
+  | squeeze
+  | push(Side)
+  | shake
+  | toggle_wind
+  | toggle_view
+  | zoom_in
+  | zoom_out
+  | explain
 
 const commands: List<Command<Action>> = [
   Command { id: :squeeze, label: "Squeeze the field", keys: "s" },
+  Command { id: :push(:left), label: "Squeeze its left side", keys: "left" },
+  Command { id: :push(:right), label: "Squeeze its right side", keys: "right" },
   Command { id: :shake, label: "Shake it with waves", keys: "w" },
   Command { id: :toggle_wind, label: "Stop or start the sun's gusts", keys: "g" },
   Command { id: :toggle_view, label: "Visit the forest, or leave it", keys: "f" },
@@ -28,13 +39,29 @@ pub fn hear_key(event: KeyEvent) {
   if event.repeat and chosen is :toggle_wind | :toggle_view { return }
   match chosen {
     :squeeze => session.squeeze()
+    :push(side) => if not @is_explaining { session.hold_side(side) }
     :shake => session.shake()
     :toggle_wind => session.toggle_wind()
     :toggle_view => session.toggle_view()
     :zoom_in => session.zoom_by(zoom_step)
     :zoom_out => session.zoom_by(1.0 / zoom_step)
-    :explain => @is_explaining = true
+    :explain => explain()
   }
+}
+
+pub fn hear_key_lift(event: KeyEvent) {
+  match event.key {
+    "ArrowLeft" => session.release_side(:left)
+    "ArrowRight" => session.release_side(:right)
+    // A Mac doesn't report a key that's lifted while Command is down.
+    "Meta" => session.release_sides()
+    else => return
+  }
+}
+
+fn explain() {
+  @is_explaining = true
+  session.release_sides()
 }
 
 pub view Panel() {
@@ -98,7 +125,7 @@ view Controls() {
     >
       <Icon name={icons.tree_pine}/>"Forest"
     </button>
-    <button class="icon" aria-label="How it works" on.click={@is_explaining = true}>
+    <button class="icon" aria-label="How it works" on.click={explain()}>
       <Icon name={icons.info}/>
     </button>
   </div>

@@ -34,6 +34,17 @@ test "one press of S wakes all nine, and the invitation isn't back when they sle
   expect tab.attribute("Gusts", "aria-pressed") == "false"
 }
 
+test "looking around leaves the sky dark, and so do the arrows while the explanation lists them" {
+  set_time_limit(10m)
+  tab = open_page()
+  for key in ["f", "i", "o", "?", "left", "right"] { tab.press(key) }
+  expect tab.is_visible("Squeeze its left side") and tab.is_visible("Squeeze its right side")
+
+  tab.click("Close")
+  pass_time(tab, 10s)
+  expect flashes(tab) == 0 and tab.is_visible(invitation)
+}
+
 test "the gusts stay off if their key is held a little too long" {
   set_time_limit(10m)
   tab = open_page()

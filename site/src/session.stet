@@ -1,6 +1,7 @@
 // The page's state: the world, the camera, and what the viewer is doing to them.
 import shading { Vec2, vec2 }
 import extra/gestures
+import ./field { Side }
 import ./lens { Lens }
 import ./pace { step_seconds }
 import ./world { World }
@@ -16,6 +17,14 @@ pub fn step() {
 }
 
 pub fn squeeze() { @world.squeeze() }
+
+pub fn hold_side(side: Side) { @world.hold_side(side) }
+
+pub fn release_side(side: Side) { @world.release_side(side) }
+
+pub fn release_sides() {
+  for side in Side.all { release_side(side) }
+}
 
 pub fn shake() { @world.shake() }
 
@@ -53,12 +62,13 @@ pub fn cancel(event: PointerEvent) {
   @world.cancel_press()
 }
 
-// A button that's lifted in another window may never be reported.
+// A button or a key that's lifted in another window may never be reported.
 task let_go_on_leaving {
   loop {
     await Window.wait_for(["blur"])
     @pointers = gestures.Pointers()
     @world.cancel_press()
+    release_sides()
   }
 }
 

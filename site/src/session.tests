@@ -103,3 +103,35 @@ test "a drag ends when the viewer leaves the window, where a lift may never be h
   tab.show()
   expect settles(tab)
 }
+
+test "an arrow squeezes for as long as it's held, though other keys have stopped its repeats" {
+  set_time_limit(10m)
+  tab = open_page()
+  (held, other) = each(("left", "right"), ("right", "left"))
+  tab.key_down(held)
+  for key in [other, "w"] { tab.press(key) }
+  expect not settles(tab)
+
+  tab.key_up(held)
+  expect settles(tab)
+}
+
+type Interruption = explaining | leaving | command_key
+
+test "a held arrow lets go when the explanation opens, or when its lift may not be heard" {
+  set_time_limit(10m)
+  tab = open_page()
+  tab.key_down("left")
+  expect is_dragged(tab)
+
+  match each(Interruption.explaining, :leaving, :command_key) {
+    :explaining => tab.click("How it works")
+    :leaving => {
+      tab.hide()
+      tab.show()
+    }
+    :command_key => tab.press("meta")
+  }
+
+  expect settles(tab)
+}
