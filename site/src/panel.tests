@@ -45,6 +45,13 @@ test "looking around leaves the sky dark, and so do the arrows while the explana
   expect flashes(tab) == 0 and tab.is_visible(invitation)
 }
 
+test "Gusts says that it's off when it has just been clicked off, and has the focus" {
+  set_time_limit(10m)
+  tab = open_page()
+  for _ in 0..2 { tab.click("Gusts") }
+  expect tab.texts(css("button:focus")) == ["Gusts off"]
+}
+
 test "the gusts stay off if their key is held a little too long" {
   set_time_limit(10m)
   tab = open_page()
