@@ -52,6 +52,18 @@ test "Gusts says that it's off when it has just been clicked off, and has the fo
   expect tab.texts(css("button:focus")) == ["Gusts off"]
 }
 
+test "every switch says in a word whether it's on, wherever the focus is" {
+  set_time_limit(10m)
+  tab = open_page()
+  for name in ["Gusts", "Forest", "Gusts", "Forest"] {
+    tab.click(name)
+    on = tab.texts(css(`[aria-pressed="true"]`))
+    off = tab.texts(css(`[aria-pressed="false"]`))
+    expect on.all(text => text.ends_with(" on")) and off.all(text => text.ends_with(" off"))
+    expect on.size + off.size == 2
+  }
+}
+
 test "the gusts stay off if their key is held a little too long" {
   set_time_limit(10m)
   tab = open_page()
