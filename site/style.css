@@ -70,14 +70,23 @@ main > header, .ledger { border-radius: 2rem; background: #07081590; box-shadow:
 
 .controls { display: flex; flex-wrap: wrap; gap: 0.4rem; }
 .controls button {
+  height: auto;
+  min-height: 2.75rem;
+  min-width: 2.75rem;
+  padding-block: 0;
   border: 1px solid #8fa4e040;
   border-radius: 2rem;
   color: #dbe4ff;
   background: #0d1230d0;
+  line-height: 1.15;
   pointer-events: auto;
 }
 .controls button:hover { background: #1d2758e0; }
-.controls button[aria-pressed="true"] { border-color: #4df0a090; color: #a8ffd4; }
+
+/* A switch that's on is filled with light, which the focus ring can't be taken for. */
+.controls button[aria-pressed="true"] { color: #06180f; background: #a8ffd4; }
+.controls button:focus-visible { outline: 2px dashed #b4c0e0; outline-offset: 1px; }
+.controls small { display: block; color: inherit; font-size: 0.75rem; font-weight: 700; }
 
 dialog h2:focus { outline: none; }
 

@@ -109,26 +109,40 @@ view Controls() {
     <button data-tip="Spill slow specks, for red" data-tip-keys="W" on.click={session.shake()}>
       <Icon name={icons.radio}/>"Shake"
     </button>
-    <button
+    <Switch
+      label="Gusts"
+      is_on={session.world.wind.is_on}
       data-tip="Let the solar wind light the sky"
       data-tip-keys="G"
-      aria-pressed={session.world.wind.is_on}
       on.click={session.toggle_wind()}
     >
-      <Icon name={icons.wind}/>"Gusts"
-    </button>
-    <button
+      <Icon name={icons.wind}/>
+    </Switch>
+    <Switch
+      label="Forest"
+      is_on={session.lens.is_close()}
       data-tip="Look closer"
       data-tip-keys="F"
-      aria-pressed={session.lens.is_close()}
       on.click={session.toggle_view()}
     >
-      <Icon name={icons.tree_pine}/>"Forest"
-    </button>
+      <Icon name={icons.tree_pine}/>
+    </Switch>
     <button class="icon" aria-label="How it works" on.click={explain()}>
       <Icon name={icons.info}/>
     </button>
   </div>
+}
+
+view Switch(label: Str, is_on: Bool, children: view(), ...button) {
+  <button aria-pressed={is_on} ...>
+    children()
+    <span>
+      "{label} "
+      <small aria-hidden="true">
+        if is_on { "on" } else { "off" }
+      </small>
+    </span>
+  </button>
 }
 
 view Explanation() {
