@@ -41,9 +41,15 @@ pub fn look(tab: BrowserTab) {
   tab.set_gpu_drawing(false)
 }
 
-fn on_screen(at: Vec2, zoom: F32 = 1) -> (F64, F64) {
-  camera = Lens(zoom: zoom).camera(vec2(width, height))
-  pixel = (at - camera.top_left) / camera.size * vec2(width, height)
+// The canvas fills the window, which a test may have resized.
+pub fn window_of(tab: BrowserTab) -> Vec2 {
+  canvas = tab.bounding_box(css("canvas"))
+  vec2(F32(canvas.width), F32(canvas.height))
+}
+
+pub fn on_screen(at: Vec2, zoom: F32 = 1, window: Vec2 = vec2(width, height)) -> (F64, F64) {
+  camera = Lens(zoom: zoom).camera(window)
+  pixel = (at - camera.top_left) / camera.size * window
   (F64(pixel.x), F64(pixel.y))
 }
 
