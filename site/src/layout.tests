@@ -1,10 +1,11 @@
 // Where the words and buttons lie, in windows of several shapes.
 import shading { Vec2 }
-import test_tabs { BoundingBox, BrowserTab, css }
-import ./herd { sleeping_herd }
+import test_tabs { BoundingBox, BrowserTab, css, role }
+import ./herd { Dinosaur, sleeping_herd }
 import ./lens { forest_zoom }
 import ./nest { Nest }
-import ./viewer { look, on_screen, open_page, pass_time, window_of }
+import ./skeleton { Skeleton }
+import ./viewer { look, on_screen, open_page, pass_time, units, window_of }
 
 with test_tabs
 
@@ -34,6 +35,86 @@ test "on a phone held sideways, the nine sleepers and the three eggs are in sigh
       color = tab.color_at(css("canvas"), place.x, place.y)
       expect color.r > max(color.b, 120)
       expect words_and_buttons(tab).filter(box => box.overlaps(place)) == []
+    }
+  }
+}
+
+// A circle around each egg, and around each joint of each dinosaur, lying down and gazing up, and
+// facing each way, at home and at both ends of its range.
+fn whereabouts() -> List<(Vec2, F32)> {
+  var circles = Nest().shells().map(shell => (shell.center, F32(0.03)))
+  for resting in sleeping_herd() {
+    for k in 0..12 {
+      (awake, facing) = (F32(k % 2), F32(k / 2 % 2 * 2 - 1))
+      along = resting.home + herd.range * F32(k / 4 - 1)
+      dinosaur = Dinosaur { ..resting, along, standing: awake, gazing: awake, facing: 1 }
+      up = dinosaur.row.up(along) * dinosaur.size
+      for bone in Skeleton.of(dinosaur, 0).bones {
+        joint = dinosaur.foot() + up * bone.to.y + up.perpendicular() * (bone.to.x * facing)
+        circles.push((joint, bone.from_radius * dinosaur.size))
+      }
+    }
+  }
+
+  circles
+}
+
+fn expect_clear_of_the_forest(boxes: [BoundingBox], window: Vec2) {
+  for box in boxes {
+    expect 0.0 <= box.x and box.x + box.width <= F64(window.x)
+    expect 0.0 <= box.y and box.y + box.height <= F64(window.y)
+  }
+
+  for zoom in [1, F32(forest_zoom)] {
+    places = whereabouts().map(((center, radius)) => box_around(center, radius, zoom, window))
+    expect boxes.filter(box => places.any(place => place.overlaps(box))) == []
+  }
+}
+
+// Phones and tablets held each way, and a laptop.
+const windows = [
+  (780, 360), (667, 375), (640, 360), (932, 430), (1024, 768), (360, 740), (768, 1024), (1366, 768),
+]
+
+fn expect_tidy_in_every_window(tab: BrowserTab) {
+  for (width, height) in windows {
+    tab.resize(width, height)
+    boxes = words_and_buttons(tab)
+    expect_clear_of_the_forest(boxes, window_of(tab))
+    for k, box in boxes { expect boxes[..k].filter(other => other.overlaps(box)) == [] }
+    expect not tab.overflows_horizontally(css(".ledger, .controls button"))
+
+    figures = tab.bounding_boxes(css(".ledger li"))
+    expect figures.size == 4 and figures.all(figure => figure.height >= 16.0)
+  }
+}
+
+test "no words or buttons cover a dinosaur, an egg or each other, even with counts of five digits" {
+  set_time_limit(20m)
+  tab = open_page()
+  expect_tidy_in_every_window(tab)
+
+  // A small window is quicker to run.
+  tab.resize(640, 400)
+  while min(units(tab, "red"), units(tab, "green")) < 10_000 {
+    tab.press("s")
+    pass_time(tab, 2s)
+  }
+
+  expect_tidy_in_every_window(tab)
+}
+
+test "on a phone held sideways, no tooltip covers the forest, a button or any words" {
+  set_time_limit(10m)
+  tab = open_page()
+  for (width, height) in windows[..2] {
+    tab.resize(width, height)
+    for name in ["Squeeze", "Shake", "Gusts", "Forest"] {
+      tab.hover(name)
+      pass_time(tab, 500ms)
+      tip = tab.bounding_box(role(:tooltip))
+      expect_clear_of_the_forest([tip], window_of(tab))
+      expect words_and_buttons(tab).filter(box => box.overlaps(tip)) == []
     }
   }
 }
