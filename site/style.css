@@ -31,7 +31,7 @@ main > header, .ledger { border-radius: 2rem; background: #07081590; box-shadow:
 
 /* It lies in the empty air, where the aurora will be. */
 .invitation {
-  inset: max(6.5rem, 50% - min(28vh, 29vw)) 0 auto;
+  inset: max(6.5rem, 50% - min(33vh, 35vw)) 0 auto;
   width: fit-content;
   margin: 0 auto;
   padding: 0.25em 0.8em;
@@ -92,8 +92,27 @@ dialog h2:focus { outline: none; }
 
 .no-gpu { position: fixed; inset: 45% 0 auto; text-align: center; color: #eafff4; }
 
-@media (max-width: 40rem) {
+@media (max-width: 40rem), (orientation: portrait) and (max-width: 56rem) {
   main > footer { padding: 0.75rem; font-size: 0.75rem; }
   .controls button:not(.icon) { padding-inline: 0.7rem; font-size: 0.8rem; }
   .controls button:not(.icon) svg { display: none; }
+}
+
+/* The forest reaches the foot of a window that's wider than it's tall. If that leaves no room for a
+   row on each side, the ledger and the buttons stack up in the corners. */
+@media (orientation: landscape) and (width < 80rem) {
+  main > footer { padding: 0.75rem; }
+  .ledger { max-width: 11rem; box-shadow: 0 0 1rem 0.75rem #07081590; }
+  .ledger ul { flex-direction: column; }
+  .herd { font-size: 1rem; }
+  .controls { display: grid; grid-template-columns: auto auto; }
+  .controls .icon { grid-column: 2; justify-self: end; }
+}
+
+/* A phone held sideways has the title, the invitation and any tooltip along its top. */
+@media (orientation: landscape) and (max-height: 32rem) {
+  main > header { width: 11.75rem; padding: 0.75rem 0 0 0.75rem; }
+  .invitation { inset: 0.75rem 12rem auto; padding-inline: 0; }
+  .controls button:not(.icon) svg { display: none; }
+  .tip { inset: 0.75rem 0.75rem auto auto !important; max-width: 10.5rem !important; }
 }

@@ -77,7 +77,7 @@ pub view Panel() {
     <Controls/>
   </footer>
   if @is_explaining { <Explanation/> }
-  <Tooltips/>
+  <Tooltips popup_class="tip"/>
 }
 
 view Ledger() {
