@@ -28,28 +28,32 @@ data Figure {
   bone_count: i32,
 }
 
+fn Figure.of(dinosaur: Dinosaur, time: F32, edit all_bones: List<Bone>) -> Figure {
+  skeleton = Skeleton.of(dinosaur, time)
+  first_bone = i32(all_bones.size)
+  all_bones.extend(skeleton.bones)
+  Figure {
+    foot: dinosaur.foot(),
+    up: dinosaur.row.up(dinosaur.along),
+    size: dinosaur.size,
+    // One that's turning looks narrower, but never vanishes.
+    facing: if dinosaur.facing < 0 {
+      min(dinosaur.facing, -0.3)
+    } else {
+      max(dinosaur.facing, 0.3)
+    },
+    standing: dinosaur.standing,
+    hide: hide_of(dinosaur.species),
+    eye: skeleton.eye,
+    first_bone,
+    bone_count: i32(skeleton.bones.size),
+  }
+}
+
 pub fn draw(edit pass: RenderPass, dinosaurs: [Dinosaur], stage: Stage) {
   var figures = List<Figure>(), all_bones = List<Bone>()
   for dinosaur in dinosaurs {
-    skeleton = Skeleton.of(dinosaur, stage.time)
-    figures.push(Figure {
-      foot: dinosaur.foot(),
-      up: dinosaur.row.up(dinosaur.along),
-      size: dinosaur.size,
-      // One that's turning looks narrower, but never vanishes.
-      facing: if dinosaur.facing < 0 {
-        min(dinosaur.facing, -0.3)
-      } else {
-        max(dinosaur.facing, 0.3)
-      },
-      standing: dinosaur.standing,
-      hide: hide_of(dinosaur.species),
-      eye: skeleton.eye,
-      first_bone: i32(all_bones.size),
-      bone_count: i32(skeleton.bones.size),
-    })
-
-    all_bones.extend(skeleton.bones)
+    figures.push(Figure.of(dinosaur, stage.time, edit all_bones))
   }
 
   bones = gpu.Buffer.of(all_bones)
