@@ -27,3 +27,13 @@ test "a long neck keeps its bulk halfway through a turn" {
   standing = Dinosaur { ..sleeping_herd()[0], standing: 1 }
   expect bulk(Dinosaur { ..standing, facing: 0 }) >= bulk(standing) * 9 / 10
 }
+
+test "every kind of dinosaur keeps its bulk all through a turn, however far it has got up" {
+  set_time_limit(5m)
+  species = Species.all[each(0..Species.all.size)]
+  side_on = Dinosaur { ..Dinosaur(species, :meadow, 0.3, 0.3, 1), standing: F32(each(0, 1)) }
+  full = bulk(side_on)
+  for thirds in -2..=3 {
+    expect bulk(Dinosaur { ..side_on, facing: F32(thirds) / 3 }) >= full * 9 / 10 >= 14
+  }
+}
