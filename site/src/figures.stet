@@ -24,6 +24,7 @@ data Figure {
   standing: F32,
   hide: Rgb,
   eye: Vec2,
+  eye_spread: F32,
   first_bone: i32,
   bone_count: i32,
 }
@@ -36,15 +37,11 @@ fn Figure.of(dinosaur: Dinosaur, time: F32, edit all_bones: List<Bone>) -> Figur
     foot: dinosaur.foot(),
     up: dinosaur.row.up(dinosaur.along),
     size: dinosaur.size,
-    // One that's turning looks narrower, but never vanishes.
-    facing: if dinosaur.facing < 0 {
-      min(dinosaur.facing, -0.3)
-    } else {
-      max(dinosaur.facing, 0.3)
-    },
+    facing: dinosaur.facing,
     standing: dinosaur.standing,
     hide: hide_of(dinosaur.species),
     eye: skeleton.eye,
+    eye_spread: skeleton.eye_spread,
     first_bone,
     bone_count: i32(skeleton.bones.size),
   }
@@ -82,7 +79,7 @@ fn Figure.distance(self, at: Vec2, bones: gpu.Buffer<Bone>) -> F32 {
 }
 
 fn Figure.color_at(self, at: Vec2, bones: gpu.Buffer<Bone>, stage: Stage) -> Rgba {
-  own = vec2(@up.cross(at - @foot) / @facing, @up.dot(at - @foot)) / @size
+  own = vec2(@up.cross(at - @foot), @up.dot(at - @foot)) / @size
   distance = @distance(own, bones)
   cover = stage.coverage(distance * @size)
   around = @surroundings(own, stage)
@@ -90,7 +87,7 @@ fn Figure.color_at(self, at: Vec2, bones: gpu.Buffer<Bone>, stage: Stage) -> Rgb
 
   // The hide faces the sky wherever a point just above it is nearer to the open air.
   skyward = (@distance(own + vec2(0, 0.09), bones) - distance) / 0.09
-  stripes = smoothstep(0.1, 0.7, sin(own.x * 30 + sin(own.y * 14))) * saturate(skyward)
+  stripes = smoothstep(0.1, 0.7, sin(own.x * @facing * 30 + sin(own.y * 14))) * saturate(skyward)
 
   // Even under a dark sky, there's enough light to see the sleepers by.
   light = stage.light_on(at) * 0.5 + gray(max(0.075 + stage.aurora_light(at).g * 0.55, 0.24))
@@ -102,7 +99,8 @@ fn Figure.color_at(self, at: Vec2, bones: gpu.Buffer<Bone>, stage: Stage) -> Rgb
 
 // A sleeper's eye is a dark slit, and an open one shines.
 fn Figure.with_eye(self, hide: Rgb, own: Vec2, stage: Stage) -> Rgb {
-  distance = ((own - @eye) / vec2(1, 0.25 + 0.75 * @standing)).length() * @size
+  from_eye = vec2(abs(own.x - @eye.x) - @eye_spread, own.y - @eye.y)
+  distance = (from_eye / vec2(1, 0.25 + 0.75 * @standing)).length() * @size
   dark = gray(0.003)
   ball = dark.mix(rgb(1, 1, 0.8), @standing * stage.coverage(0.004 - distance))
   hide.mix(ball, stage.coverage(distance - 0.0062))
@@ -112,10 +110,10 @@ fn Figure.with_eye(self, hide: Rgb, own: Vec2, stage: Stage) -> Rgb {
 fn Figure.surroundings(self, own: Vec2, stage: Stage) -> Rgba {
   if own.y < 0.12 {
     return rgb(0, 0.004, 0.02)
-      .with_alpha(0.5 * smoothstep(1, 0.4, (own / vec2(0.75, 0.1)).length()))
+      .with_alpha(0.5 * smoothstep(1, 0.4, (own / vec2(0.35 + 0.4 * abs(@facing), 0.1)).length()))
   }
 
-  from_eye = (own - @eye) * vec2(@facing, 1) * @size
+  from_eye = (own - @eye) * @size
   var ink: F32 = 0
   for k in 0..2 {
     age = fract(stage.time * 0.22 + F32(k) / 2 + @size * 37)

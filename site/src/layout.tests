@@ -47,10 +47,10 @@ fn whereabouts() -> List<(Vec2, F32)> {
     for k in 0..12 {
       (awake, facing) = (F32(k % 2), F32(k / 2 % 2 * 2 - 1))
       along = resting.home + herd.range * F32(k / 4 - 1)
-      dinosaur = Dinosaur { ..resting, along, standing: awake, gazing: awake, facing: 1 }
+      dinosaur = Dinosaur { ..resting, along, standing: awake, gazing: awake, facing }
       up = dinosaur.row.up(along) * dinosaur.size
       for bone in Skeleton.of(dinosaur, 0).bones {
-        joint = dinosaur.foot() + up * bone.to.y + up.perpendicular() * (bone.to.x * facing)
+        joint = dinosaur.foot() + up * bone.to.y + up.perpendicular() * bone.to.x
         circles.push((joint, bone.from_radius * dinosaur.size))
       }
     }

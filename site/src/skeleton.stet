@@ -1,18 +1,22 @@
 // Poses a dinosaur as a list of tapering bones. Lengths are in the animal's own size, with x
-// running forward from its hips and y running up from the ground.
+// running forward from its hips and y running up from the ground. It's then turned to face its way,
+// after which x runs to the right.
 import math { pi }
 import shading { Vec2, cos, direction, mix, saturate, sin, vec2 }
 import ./herd { Dinosaur, Species }
 
-pub data Bone { from: Vec2, to: Vec2, from_radius: F32, to_radius: F32 }
+// A limb lies `aside` from the spine, which shows only while the animal is turning.
+pub data Bone { from: Vec2, to: Vec2, from_radius: F32, to_radius: F32, aside: F32 = 0 }
 
 pub fn Bone.new(from: Vec2, to: Vec2, from_radius: F32, to_radius: F32) -> Bone {
   Bone { from, to, from_radius, to_radius }
 }
 
+// A bone that's seen end on has no length, and is as wide as its root.
 pub fn Bone.distance(self, at: Vec2) -> F32 {
-  share = saturate((at - @from).dot(@to - @from) / (@to - @from).length_squared())
-  (at - @from.mix(@to, share)).length() - mix(@from_radius, @to_radius, share)
+  share = saturate((at - @from).dot(@to - @from) / max((@to - @from).length_squared(), 1e-9))
+  shaft = (at - @from.mix(@to, share)).length() - mix(@from_radius, @to_radius, share)
+  min(shaft, (at - @from).length() - @from_radius)
 }
 
 // `neck_lift` is the angle at which it carries its neck.
@@ -33,7 +37,8 @@ table build_of(species: Species) -> Build {
   :runner    => :light
 }
 
-pub data Skeleton { bones: List<Bone> = [], eye: Vec2 = Vec2.zero() }
+// There's an eye `eye_spread` to each side of `eye`. Side on, one hides the other.
+pub data Skeleton { bones: List<Bone> = [], eye: Vec2 = Vec2.zero(), eye_spread: F32 = 0 }
 
 pub fn Skeleton.of(dinosaur: Dinosaur, time: F32) -> Skeleton {
   build = build_of(dinosaur.species)
@@ -50,6 +55,7 @@ pub fn Skeleton.of(dinosaur: Dinosaur, time: F32) -> Skeleton {
   skeleton.add_tail(hips, build, dinosaur, clock)
   skeleton.add_neck(shoulders, build, dinosaur, clock)
   for side in 0..2 {
+    first_bone = skeleton.bones.size
     phase = dinosaur.stride + F32(side) * pi
     spread = vec2(F32(side) * 0.12 - 0.06, 0)
     skeleton.add_leg(hips + spread, hop, phase, build, dinosaur)
@@ -58,9 +64,24 @@ pub fn Skeleton.of(dinosaur: Dinosaur, time: F32) -> Skeleton {
     } else {
       skeleton.add_leg(shoulders + spread, 0, phase + 2, build, dinosaur)
     }
+
+    for edit bone in skeleton.bones[first_bone..] { bone.aside = (F32(side) - 0.5) * build.girth }
   }
 
+  skeleton.turn(dinosaur.facing, build)
   skeleton
+}
+
+// As the animal turns through facing the viewer, its bones look shorter, but no thinner.
+fn Skeleton.turn(edit self, facing: F32, build: Build) {
+  (side_on, face_on) = (sin(facing * pi / 2), cos(facing * pi / 2))
+  for edit bone in @bones {
+    bone.from.x = bone.from.x * side_on + bone.aside * face_on
+    bone.to.x = bone.to.x * side_on + bone.aside * face_on
+  }
+
+  @eye.x *= side_on
+  @eye_spread = 0.55 * build.skull * face_on
 }
 
 // Adds four bones that curve from one angle to another, and returns where they end.
