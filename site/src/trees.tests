@@ -10,3 +10,9 @@ test "the sky doesn't show through the middle of a monkey puzzle's crown" {
   tree = Tree { kind: :monkey_puzzle, foot: vec2(0, -1), up: vec2(0, -1), height: 0.3, mist: 0 }
   expect is_leafy_at(tree, 0.8)
 }
+
+test "every tree in the forest has a solid mass of foliage" {
+  for tree in Row.all.flat_map(planted_on) {
+    expect List.filled_by(10, k => F32(k) / 10).any(share => is_leafy_at(tree, share))
+  }
+}
