@@ -54,7 +54,8 @@ pub fn Tree.color_at(self, at: Vec2, stage: Stage) -> Rgba {
   // x and y are in the tree's own heights, from its foot.
   y = (at - @foot).dot(@up) / @height
   x = @up.cross(at - @foot) / @height + 0.02 * y * y * sin(stage.time * 0.9 + @foot.x * 9)
-  boughs = if @kind == :fir { fir(x, y, @height * 99) } else { monkey_puzzle(x, y) }
+  seed = @height * 99
+  boughs = if @kind == :fir { fir(x, y, seed) } else { monkey_puzzle(x, y, seed) }
   trunk = max(abs(x) - 0.022 + 0.014 * y, y - 0.9)
 
   snow = boughs.snow * stage.coverage(boughs.distance * @height)
@@ -75,13 +76,28 @@ fn fir(x: F32, y: F32, seed: F32) -> Boughs {
   }
 }
 
-// Its branches curve up from a bare trunk into a flat dome.
-fn monkey_puzzle(x: F32, y: F32) -> Boughs {
-  tier = fract((y - x * x * 1.3) * 12)
-  dome = (vec2(x / 0.3, (y - 0.76) / 0.24).length() - 1) * 0.24
-  branch = (abs(tier - 0.5) - 0.22 - abs(x)) / 12
-  Boughs {
-    distance: max(max(dome, branch), 0.66 - y + x * x),
-    snow: 0.35 * smoothstep(0.5, 0.8, tier),
+// The middles of a crown's clumps of foliage, from the farthest to the nearest.
+const clumps = [
+  vec2(0, 0.9), vec2(-0.12, 0.82), vec2(0.12, 0.81), vec2(-0.18, 0.68), vec2(0.18, 0.66),
+  vec2(0, 0.74),
+]
+
+// Its limbs fork from a bare trunk, and hold up a dome of clumps that each have a cap of snow.
+fn monkey_puzzle(x: F32, y: F32, seed: F32) -> Boughs {
+  ragged = noise(vec2(x * 30 + seed, y * 30))
+  fork: F32 = if x < 0 { 0.45 } else { 0.39 }
+  limbs = max(abs(y - fork - 1.3 * abs(x)) * 0.6 - 0.011, abs(x) - 0.18)
+
+  var boughs = Boughs { distance: limbs, snow: 0 }
+  for clump in clumps {
+    own = (vec2(x, y + 0.012 * sin(seed + clump.x * 40)) - clump) / vec2(0.14, 0.105)
+    distance = (own.length() - 0.85 - 0.3 * ragged) * 0.105
+    if distance < max(boughs.distance, 0) {
+      boughs.snow = 0.5 * smoothstep(0.25, 0.75, own.y + 0.6 * ragged - 0.3)
+    }
+
+    boughs.distance = min(boughs.distance, distance)
   }
+
+  boughs
 }
