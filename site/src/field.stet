@@ -132,12 +132,7 @@ fn Field.pull_at(self, at: Vec2) -> Vec2 {
   claim if @is_at_rest() { is_nothing(result) }
 
   var sum = Vec2.zero()
-  for pull in @pulls {
-    invariant if @is_at_rest() { is_nothing(sum) }
-
-    sum += pull.shift(at)
-  }
-
+  for pull in @pulls { sum += pull.shift(at) }
   sum
 }
 

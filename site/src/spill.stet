@@ -63,8 +63,6 @@ pub fn tip_some(edit belt: Belt, field: Field, seconds: F32, edit rng: Rng) {
 
   count = belt.specks.size
   for _ in 0..(F64(count) * share_tried).ceil().to_int_clamped() {
-    invariant if field.is_at_rest() { identical(belt, old belt) }
-
     index = rng.below(count)
     speck = belt.specks[index]
     if not speck.is_trapped() { continue }
