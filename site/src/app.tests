@@ -11,8 +11,8 @@ import ./lines
 import ./nest { Nest }
 import ./trees
 import ./viewer {
-  Seen, drag, look, open_in_a_gust, open_page, pass_time, point_at, seen_along, seen_at, sky_at,
-  twin_of, units,
+  Seen, drag, look, open_in_a_gust, open_page, pass_time, play_first_night, point_at, seen_along,
+  seen_at, sky_at, twin_of, units,
 }
 
 with test_tabs
@@ -241,8 +241,7 @@ test "each dinosaur lies asleep in its place, and a long neck stands up under a 
 test "the page opens in the dark, with the sleepers in plain sight and the specks flying" {
   set_time_limit(10m)
   tab = open_page()
-  expect tab.texts(css(".ledger p"))
-    == ["0 of 9 dinosaurs awake", "An egg hatches in 7,000 more flashes."]
+  expect tab.texts(css(".ledger p")) == ["0 of 9 dinosaurs awake"]
   expect tab.texts(css(".ledger li"))[1..] == ["0 red", "0 green", "0 violet"]
   expect tab.attribute("Gusts", "aria-pressed") == "false"
 
@@ -313,23 +312,16 @@ test "the Forest button goes in, its key comes out, and the explanation opens an
   expect not tab.is_visible("Where the lights come from")
 }
 
-test "the eggs lie in their nest until enough light has hatched them all" {
+test "the eggs lie in their nest until their wishes have hatched them all" {
   set_time_limit(20m)
   tab = open_in_a_gust()
   look(tab)
-  shells = Nest().shells()
+  shells = Nest(1).shells()
   for shell in shells { expect seen_at(tab, shell.center).red > 140 }
-  wanted = twin_of(tab).nest.light_wanted() else panic("the nest is empty")
-  expect tab.texts(css(".nest")) == ["An egg hatches in {wanted.with_commas()} more flashes."]
-
-  for _ in 0..30 {
-    tab.press("s")
-    pass_time(tab, 3s)
-  }
 
   tab.press("g")
+  play_first_night(tab)
   pass_time(tab, 40s)
-  expect tab.texts(css(".nest")) == ["Every egg has hatched."]
   expect tab.texts(css(".herd")) == ["0 of 12 dinosaurs awake"]
   look(tab)
   for shell in shells {

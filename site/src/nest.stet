@@ -1,52 +1,87 @@
-// Three eggs, which hatch one by one as light is shed over the forest.
+// Three eggs, which take turns to wish for a sky, and hatch once it has warmed them.
 import shading { Quad, Rgba, Vec2, noise, rgb, sin, smoothstep, vec2 }
 import ./herd { Dinosaur, Species }
 import ./hills { Row }
-import ./speck { Flash }
+import ./pace { steps_per_second }
+import ./sky { Sky }
 import ./stage { Stage }
 
 const egg_radius = 0.03
+pub const seconds_to_hatch = 12
+const steps_to_hatch = seconds_to_hatch * steps_per_second
 
-// An egg hatches once the northern sky has given `needs` units of light in all.
-pub data Egg { species: Species, along: F32, needs: i32 }
+// The nights are counted from 1.
+pub type Night = Int where it >= 1
 
-pub const clutch: List<Egg> = [
-  Egg { species: :horned, along: -0.06, needs: 7000 },
-  Egg { species: :crested, along: 0.07, needs: 20_000 },
-  Egg { species: :long_neck, along: 0.005, needs: 45_000 },
-]
+pub data Egg { species: Species, along: F32, wish: Sky }
 
-pub type Nest { pub readonly eggs: List<Egg> = clutch, pub readonly light: Int = 0 }
+// The wish of each egg in turn, on each of three nights that come round again.
+table wish_of(round: Int, turn: Int) -> Sky {
+  0 | 0 => Sky { left: :green, right: :green }
+  0 | 1 => Sky { left: :red, right: :red }
+  0 | _ => Sky { left: :green, right: :dark }
+  1 | 0 => Sky { left: :dark, right: :green }
+  1 | 1 => Sky { left: :red, right: :red }
+  1 | _ => Sky { left: :green, right: :red }
+  _ | 0 => Sky { left: :red, right: :green }
+  _ | 1 => Sky { left: :green, right: :dark }
+  _ | _ => Sky { left: :green, right: :green }
+}
 
-pub fn Nest.new() -> Nest { Nest {} }
+// It's the first egg's turn, and `warmth` is that egg's, in steps.
+pub type Nest { pub readonly eggs: List<Egg>, pub readonly warmth: Int = 0 }
+  claim 0 <= @warmth < 720
+  // No egg can be warmed by darkness alone.
+  claim @eggs.all(egg => egg.wish.left != :dark or egg.wish.right != :dark)
 
-// Returns a hatchling, if these flashes were enough for the next egg.
-pub fn Nest.bask(edit self, flashes: [Flash]) -> Dinosaur? {
-  claim (result is not none) == (old @eggs.size > 0 and @light >= (old @eggs)[0].needs)
-  claim if result is some(hatchling) {
-    hatchling.species == (old @eggs)[0].species and @eggs.size == old @eggs.size - 1
-  } else {
-    identical(@eggs, old @eggs)
+pub fn Nest.new(night: Night) -> Nest {
+  round = (night - 1) % 3
+  Nest {
+    eggs: [
+      Egg { species: :horned, along: -0.06, wish: wish_of(round, 0) },
+      Egg { species: :crested, along: 0.07, wish: wish_of(round, 1) },
+      Egg { species: :long_neck, along: 0.005, wish: wish_of(round, 2) },
+    ],
   }
+}
 
-  @light += flashes.count(flash => flash.pole == :north)
-  if try @light_wanted() > 0 { return none }
+// It's none once every egg has hatched.
+pub fn Nest.wish(self) -> Sky? { @eggs.first()?.wish }
 
+// In a step, an egg warms under its wish and otherwise cools. At twelve seconds, which are 720
+// steps, it hatches, and the next begins cold.
+pub spec fn Nest.follows(self, was: Nest, sky: Sky) -> Bool {
+  is_granted = was.eggs.size > 0 and sky == was.eggs[0].wish
+  warmed = if is_granted { was.warmth + 1 } else { max(was.warmth - 1, 0) }
+  if is_granted and warmed == 720 {
+    identical(@eggs, was.eggs[1..]) and @warmth == 0
+  } else {
+    identical(@eggs, was.eggs) and @warmth == warmed
+  }
+}
+
+// One step under this sky. Returns a hatchling, if the egg is warm enough.
+pub fn Nest.bask(edit self, sky: Sky) -> Dinosaur? {
+  claim @follows(old self, sky)
+  claim (result is not none) == (@eggs.size < old @eggs.size)
+  claim if result is some(hatchling) { hatchling.species == (old @eggs)[0].species }
+
+  @warmth = if @wish() == sky { @warmth + 1 } else { max(@warmth - 1, 0) }
+  if @warmth < steps_to_hatch { return none }
+
+  @warmth = 0
   egg = @eggs.remove(0)
   hatchling = Dinosaur(egg.species, :coast, 0.1, egg.along * 2.8, 2)
   Dinosaur { ..hatchling, along: egg.along, awake_for: 5 }
 }
 
-// How much more light the next egg needs, if there is one.
-pub fn Nest.light_wanted(self) -> Int? { Int((try @eggs.first()).needs) - @light }
-
 // An egg as its shader sees it. It glows and rocks as its `ripeness` nears 1.
 pub data Shell { center: Vec2, ripeness: F32 }
 
 pub fn Nest.shells(self) -> List<Shell> {
-  @eggs.map(egg => Shell {
-    center: Row.coast.point(egg.along) + vec2(0, Row.coast.footing - egg_radius),
-    ripeness: F32(@light) / F32(egg.needs),
+  List.filled_by(@eggs.size, turn => Shell {
+    center: Row.coast.point(@eggs[turn].along) + vec2(0, Row.coast.footing - egg_radius),
+    ripeness: if turn == 0 { F32(@warmth) / steps_to_hatch } else { 0 },
   })
 }
 

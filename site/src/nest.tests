@@ -1,29 +1,54 @@
-import ./air
-import ./speck { Pole, Route, Speck }
+import ./sky { Look }
 
-fn flashes_over(pole: Pole, count: Size) -> List<Flash> {
-  var speck = Speck(0, Route { line: 0, summit: air.top, turn: 0 }, pole, 1)
-  List.filled(count, speck.fly(1000) else panic("the speck missed the air"))
-}
+const darkness = Sky { left: :dark, right: :dark }
 
-test "each egg hatches once, on the very unit of light that it needs" {
-  var nest = Nest()
-  for (more, species) in [
-    (7000, Species.horned),
-    (13_000, Species.crested),
-    (25_000, Species.long_neck),
-  ] {
-    expect nest.light_wanted() == more
-    expect nest.bask(flashes_over(:north, more - 1)) is none
-    expect nest.bask(flashes_over(:north, 1))?.species == species
+// Returns the hatchlings.
+fn bask_for(edit nest: Nest, sky: Sky, steps: Int) -> List<Species> {
+  var hatched = List<Species>()
+  for _ in 0..steps {
+    if nest.bask(sky) is some(hatchling) { hatched.push(hatchling.species) }
   }
 
-  expect nest.bask(flashes_over(:north, 50_000)) is none
-  expect nest.light_wanted() is none and nest.shells().is_empty()
+  hatched
 }
 
-test "light over the south pole doesn't warm the eggs" {
-  var nest = Nest()
-  expect nest.bask(flashes_over(:south, 8000)) is none
-  expect nest.light_wanted() == 7000
+test "an egg warms under its wish, cools under any other sky, and hatches at twelve seconds" {
+  var nest = Nest(1)
+  wish = Sky { left: :green, right: :green }
+  expect bask_for(edit nest, Sky { left: :red, right: :red }, 20 * 60) == [] and nest.warmth == 0
+  expect bask_for(edit nest, wish, 8 * 60) == []
+  half_right = each(Sky { left: :green, right: :dark }, Sky { left: :red, right: :green })
+  expect bask_for(edit nest, half_right, 3 * 60) == [] and nest.warmth == 5 * 60
+
+  expect bask_for(edit nest, wish, 7 * 60 - 1) == []
+  expect bask_for(edit nest, wish, 1) == [:horned]
+  expect nest.warmth == 0 and nest.eggs.size == 2
+}
+
+// The wishes of a night's eggs, as they're met one after another.
+fn wishes_on(night: Night) -> List<Text> {
+  var nest = Nest(night), met = List<Text>(), hatched = List<Species>()
+  while nest.wish() is some(wish) {
+    met.push("{wish.left.name}, {wish.right.name}")
+    expect bask_for(edit nest, darkness, 20 * 60) == []
+    hatched.append(bask_for(edit nest, wish, 12 * 60))
+  }
+
+  expect hatched == [:horned, :crested, :long_neck]
+  met
+}
+
+test wishes_on {
+  1   => ["green, green", "red, red", "green, dark"]
+  2   => ["dark, green", "red, red", "green, red"]
+  3   => ["red, green", "green, dark", "green, green"]
+  4   => ["green, green", "red, red", "green, dark"]
+  302 => ["dark, green", "red, red", "green, red"]
+}
+
+test "an empty nest stays cold under any sky" (left: Look, right: Look) {
+  var nest = Nest(1)
+  while nest.wish() is some(wish) { _ = nest.bask(wish) }
+  expect bask_for(edit nest, Sky { left, right }, 13 * 60) == []
+  expect nest.warmth == 0 and nest.shells().is_empty()
 }

@@ -86,7 +86,6 @@ view Ledger() {
 
   <div class="ledger">
     <p class="herd">"{@awake} of {session.world.herd.size} dinosaurs awake"</p>
-    <p class="nest">{nest_news(session.world.nest.light_wanted())}</p>
     <ul aria-label="Units of energy">
       <li class="carried">"{session.world.belt.energy().with_commas()} in the field"</li>
       <li class="red">"{@light.red.with_commas()} red"</li>
@@ -94,11 +93,6 @@ view Ledger() {
       <li class="violet">"{@light.violet.with_commas()} violet"</li>
     </ul>
   </div>
-}
-
-fn nest_news(light_wanted: Int?) -> Text {
-  wanted = light_wanted else return "Every egg has hatched."
-  "An egg hatches in {wanted.with_noun("more flash", "more flashes")}."
 }
 
 view Controls() {

@@ -100,9 +100,3 @@ test "the explanation opens at its beginning, even if it doesn't fit the window"
     tab.press("escape")
   }
 }
-
-test nest_news {
-  7000 => "An egg hatches in 7,000 more flashes."
-  1    => "An egg hatches in 1 more flash."
-  none => "Every egg has hatched."
-}

@@ -38,10 +38,16 @@ pub type Watch {
 
 pub fn Watch.new() -> Watch { Watch {} }
 
+// It has gained a step, and kept the others of the last 300, which are five seconds.
+pub spec fn Watch.follows(self, was: Watch) -> Bool {
+  @seen.size == min(was.seen.size + 1, 300)
+    and @seen[..@seen.size - 1] == was.seen[max(was.seen.size - 299, 0)..]
+}
+
+pub spec fn Watch.newest(self) -> [Flash] { @seen[@seen.size - 1] }
+
 pub fn Watch.step(edit self, flashes: [Flash]) {
-  // It remembers 300 steps, which are five seconds.
-  claim @seen.size == min(old @seen.size + 1, 300) and @seen[@seen.size - 1] == flashes
-  claim @seen[..@seen.size - 1] == (old @seen)[max(old @seen.size - 299, 0)..]
+  claim @follows(old self) and @newest() == flashes
 
   if @seen.size == steps_remembered {
     forgotten = @seen.remove(0)

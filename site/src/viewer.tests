@@ -41,6 +41,25 @@ pub fn look(tab: BrowserTab) {
   tab.set_gpu_drawing(false)
 }
 
+// For half a minute, holds any arrow among these keys, and presses any other each second.
+pub fn play_spell(tab: BrowserTab, keys: [Str]) {
+  arrows = keys.filter(key => key is "left" | "right")
+  for key in arrows { tab.key_down(key) }
+  for _ in 0..30 {
+    for key in keys {
+      if not arrows.has(key) { tab.press(key) }
+    }
+
+    pass_time(tab, 1s)
+  }
+
+  for key in arrows { tab.key_up(key) }
+}
+
+pub fn play_first_night(tab: BrowserTab) {
+  for key in ["s", "w", "left"] { play_spell(tab, [key]) }
+}
+
 // The canvas fills the window, which a test may have resized.
 pub fn window_of(tab: BrowserTab) -> Vec2 {
   canvas = tab.bounding_box(css("canvas"))

@@ -7,9 +7,10 @@ import ./glow { Glow }
 import ./hand { Hand }
 import ./herd { Dinosaur, sleeping_herd }
 import ./journeys
-import ./nest { Nest }
+import ./nest { Nest, Night }
 import ./pace { step_seconds, steps_per_second }
 import ./push { Push }
+import ./sky { Watch }
 import ./spill
 import ./sun
 import ./wind { Wind }
@@ -18,11 +19,13 @@ const squeeze_seconds = 2.2
 const squeeze_pressure: F32 = 0.8
 
 pub type World {
+  pub readonly night: Night,
   pub readonly belt: Belt,
   pub readonly field: Field = Field(),
   pub readonly glow: Glow = Glow(),
   pub readonly herd: List<Dinosaur> = sleeping_herd(),
-  pub readonly nest: Nest = Nest(),
+  pub readonly watch: Watch = Watch(),
+  pub readonly nest: Nest,
   pub readonly wind: Wind = Wind(),
   hand: Hand = Hand(),
   pushes: [Push; 2] = [Push(); 2],
@@ -36,14 +39,13 @@ pub type World {
   claim @glow.given.count(flash => flash.color == :violet) == @belt.light.violet
   // Each speck either turns back above the air, or is on a dive that journeys.stet's proofs cover.
   claim @belt.specks.all(speck => speck.is_trapped() or speck.route.turn <= journeys.deep)
-  // The eggs are warmed once by each flash over the forest, and each that hatches joins the herd.
-  claim @nest.light == @glow.given.count(flash => flash.pole == :north)
+  // Each egg that hatches joins the herd.
   claim @herd.size + @nest.eggs.size == 12
 
-pub fn World.new(seed: Int) -> World {
+pub fn World.new(seed: Int, night: Night = 1) -> World {
   var rng = random.new(seed)
   belt = sun.full_belt(edit rng)
-  World { belt, rng }
+  World { night, belt, nest: Nest(night), rng }
 }
 
 // Nothing is acting on the field, and it isn't moving.
@@ -55,12 +57,15 @@ spec fn World.is_calm(self) -> Bool {
     and not @pushes.any(push => push.is_on())
 }
 
-// There has been no flash, and none is on its way.
+// There has been no flash, none is on its way, and the three eggs are cold.
 spec fn World.is_untouched(self) -> Bool {
   @is_calm()
     and @belt.light == Tally {}
     and @belt.specks.size == 1200
     and @belt.specks.all(speck => speck.is_trapped() and speck.energy > 0)
+    and @watch.seen.all(flashes => flashes.is_empty())
+    and @nest.eggs.size == 3
+    and @nest.warmth == 0
 }
 
 // The world as a visitor first sees it.
@@ -137,6 +142,15 @@ pub fn World.step(edit self) {
 
   claim if old @is_untouched() { @is_untouched() and @belt.energy() == old @belt.energy() }
 
+  // The sky is judged by the very flashes that the specks have paid for, and it warms the egg.
+  claim @watch.follows(old @watch) and @glow.given == old @glow.given + @watch.newest()
+  claim @nest.follows(old @nest, @watch.sky())
+
+  // No egg is warmed, or hatches, unless the north has had 100 flashes in the last five seconds.
+  claim if @nest.warmth > old @nest.warmth or @nest.eggs.size < old @nest.eggs.size {
+    @watch.seen.sum(flashes => flashes.count(flash => flash.pole == :north)) >= 100
+  }
+
   @steps += 1
   @disturb_field()
   spill.tip_some(edit @belt, @field, step_seconds, edit @rng)
@@ -144,7 +158,8 @@ pub fn World.step(edit self) {
   sun.refill(edit @belt, edit @rng)
 
   @glow.step(flashes, step_seconds)
-  if @nest.bask(flashes) is some(hatchling) { @herd.push(hatchling) }
+  @watch.step(flashes)
+  if @nest.bask(@watch.sky()) is some(hatchling) { @herd.push(hatchling) }
   for edit dinosaur in @herd { dinosaur.step(@glow, step_seconds, edit @rng) }
 }
 

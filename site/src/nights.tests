@@ -1,0 +1,137 @@
+// Whole nights in the world, played as a viewer would play them.
+import shading { Vec2, vec2 }
+import ./field { Drag, Side }
+import ./nest { Night }
+import ./pace { steps_per_second }
+import ./sky { Look, Sky }
+import ./world { World }
+
+type Key = s | w | arrow(Side)
+
+// Holds the arrows, and presses the other keys every `steps_apart`. Returns the second in which
+// each egg hatched.
+fn play(edit world: World, keys: [Key], seconds: Int, steps_apart: Int = 60) -> List<Int> {
+  var hatchings = List<Int>()
+  for step in 0..seconds * steps_per_second {
+    for key in keys {
+      match key {
+        :s => if step % steps_apart == 0 { world.squeeze() }
+        :w => if step % steps_apart == 0 { world.shake() }
+        :arrow(side) => world.hold_side(side)
+      }
+    }
+
+    eggs = world.nest.eggs.size
+    world.step()
+    if world.nest.eggs.size < eggs { hatchings.push(step / steps_per_second) }
+  }
+
+  for side in Side.all { world.release_side(side) }
+  hatchings
+}
+
+test "one squeeze warms the first egg without hatching it, and it's cold again in 30 seconds" {
+  var world = World.opening()
+  expect play(edit world, [:s], 1) + play(edit world, [], 5) == [] and world.nest.warmth > 60
+  expect play(edit world, [], 24) == [] and world.nest.warmth == 0
+}
+
+test "holding S for three minutes hatches the first egg in 12 to 18 seconds, and no other" {
+  set_time_limit(5m)
+  var world = World.opening()
+  hatchings = play(edit world, [:s], 180, steps_apart: 2)
+  expect hatchings.size == 1 and 12 <= hatchings[0] < 18
+}
+
+test "ten minutes of gusts warm the first egg, but don't hatch the second" {
+  set_time_limit(10m)
+  var world = World.opening()
+  world.toggle_wind()
+  expect play(edit world, [], 8) == [] and world.nest.warmth > 0
+  expect play(edit world, [], 592).size <= 1
+}
+
+// The keys that make each sky that's wished for.
+table keys_for(left: Look, right: Look) -> List<Key> {
+  :green | :green => [:s]
+  :red   | :red   => [:w]
+  :green | :dark  => [:arrow(:left)]
+  :dark  | _      => [:arrow(:right)]
+  :green | :red   => [:arrow(:left), :w]
+  :red   | _      => [:arrow(:right), :w]
+}
+
+fn wish_in(world: World) -> Sky { world.nest.wish() else panic("every egg has hatched") }
+
+// Plays each wish for half a minute, and returns the second in which each egg hatched.
+fn play_night(edit world: World, steps_apart: Int = 60) -> List<Int> {
+  var hatchings = List<Int>()
+  for spell in 0..3 {
+    wish = wish_in(world)
+    hatched = play(edit world, keys_for(wish.left, wish.right), 30, steps_apart: steps_apart)
+    expect hatched.size == 1
+    hatchings.push(30 * spell + hatched[0])
+  }
+
+  hatchings
+}
+
+test "on the first night, S, W and the left arrow hatch the eggs at about 14, 48 and 79 seconds" {
+  set_time_limit(2m)
+  var world = World.opening()
+  for k, second in play_night(edit world) { expect (second - [14, 48, 79][k]).abs() <= 2 }
+}
+
+test "every wish is met in half a minute by keys alone, whether they're pressed or held" {
+  set_time_limit(5m)
+  var world = World(1, night: Night(each(1, 2, 3)))
+  expect play_night(edit world, steps_apart: each(60, 2)).size == 3
+}
+
+// Drags on the right: a short one that fits an upright phone, and a firm one in a wide window. A
+// long one from near the pole would take the other side with it, and leave neither half dark.
+const drags = [
+  Drag { from: vec2(2.1, -1.2), to: vec2(1.3, -1.2) },
+  Drag { from: vec2(3.2, -1), to: vec2(1.8, -0.6) },
+]
+
+fn mirrored(at: Vec2, side: Side) -> Vec2 {
+  vec2(if side == :left { -at.x } else { at.x }, at.y)
+}
+
+// Drags for two seconds to make green, or taps twice to make red. Returns the seconds that it took.
+fn paint(edit world: World, side: Side, look: Look, drag: Drag) -> Int {
+  match look {
+    :dark => 0
+    :green => {
+      world.press(mirrored(drag.from, side))
+      world.drag_to(mirrored(drag.to, side))
+      _ = play(edit world, [], 2)
+      world.release()
+      2
+    }
+    :red => {
+      for _ in 0..2 {
+        world.press(mirrored(drag.from, side))
+        world.release()
+        for _ in 0..steps_per_second / 2 { world.step() }
+      }
+
+      1
+    }
+  }
+}
+
+test "one finger meets every wish in half a minute, by drags for green and taps for red" {
+  set_time_limit(5m)
+  drag = drags[each(0..drags.size)]
+  var world = World(1, night: Night(each(1, 2, 3)))
+  while world.nest.wish() is some(wish) {
+    var seconds = 0
+    while world.nest.wish() == wish {
+      seconds += paint(edit world, :left, wish.left, drag)
+      seconds += paint(edit world, :right, wish.right, drag)
+      expect seconds <= 30
+    }
+  }
+}
