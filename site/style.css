@@ -6,7 +6,8 @@ canvas { position: fixed; inset: 0; width: 100%; height: 100%; touch-action: non
 canvas:active { cursor: grabbing; }
 
 /* The words lie over the picture, and a drag goes through them. */
-main > header, main > footer, .invitation {
+main { --card-width: clamp(11.5rem, 21vw, 16rem); }
+main > header, main > footer, .invitation, .wish-card {
   position: fixed;
   padding: 1rem 1.25rem;
   color: #b4c0e0;
@@ -25,7 +26,7 @@ main > footer {
   justify-content: space-between;
   gap: 0.75rem;
 }
-h1, .herd { margin: 0 0 0.3rem; color: #eafff4; font: italic 1.3rem/1.2 Georgia, serif; }
+h1, .herd, .wish-card h2 { margin: 0 0 0.3rem; color: #eafff4; font: italic 1.3rem/1.2 Georgia, serif; }
 .herd { font-size: 1.1rem; }
 main > header, .ledger { border-radius: 2rem; background: #07081590; box-shadow: 0 0 2rem 1.5rem #07081590; }
 
@@ -42,6 +43,51 @@ main > header, .ledger { border-radius: 2rem; background: #07081590; box-shadow:
   font: italic clamp(1.35rem, 4.2vmin, 2.5rem)/1.2 Georgia, serif;
   text-align: center;
 }
+
+.wish-card {
+  inset: 1rem 1rem auto auto;
+  display: grid;
+  gap: 0.5em;
+  box-sizing: border-box;
+  width: var(--card-width);
+  padding: 0.75em 0.9em;
+  border: 1px solid #8fa4e040;
+  border-radius: 1rem;
+  color: #dbe4ff;
+  background: #0a0e26e0;
+  line-height: 1.25;
+  text-shadow: none;
+}
+.wish-card h2 { display: flex; align-items: baseline; justify-content: space-between; margin: 0; font-size: 1.35em; }
+.wish-card p { margin: 0; }
+.wish-card small { color: #b4c0e0; font: 0.75rem/1.25 var(--font-sans); }
+.look-dark { --look: #c5cff0; }
+.look-red { --look: #ff8095; }
+.look-green { --look: #4df0a0; }
+
+.wish { display: flex; align-items: center; gap: 0.6em; }
+.wish svg { flex: none; width: 4.3em; height: auto; }
+.wish b { color: #fff4d6; }
+.wish .air { fill: #070815; stroke: #8fa4e0; stroke-width: 0.6; }
+.wish .light { fill: none; stroke: var(--look); stroke-width: 2.4; stroke-linecap: round; }
+.wish .look-red .light { stroke: #ff4d6d; stroke-width: 4; }
+.wish .ground { fill: #8fa4e0; }
+
+/* A half that's as wished has a tick and a solid edge, and any other a cross and a dashed one. */
+.halves { display: grid; grid-template-columns: 1fr 1fr; gap: 0.4em; }
+.halves p { padding: 0.1em 0.5em; border: 1px dashed #8fa4e070; border-radius: 0.5em; }
+.halves .granted { border: 1px solid #fff4d6; background: #fff4d618; }
+.halves small { display: block; white-space: nowrap; }
+.halves b { color: var(--look); }
+.halves svg { float: right; width: 1.2em; height: 1.2em; }
+
+.warmth { display: flex; align-items: center; gap: 0.6em; font: inherit; font-variant-numeric: tabular-nums; }
+.warmth span { flex: none; min-width: 7.6em; }
+.warmth progress { flex: 1; width: 0; height: 0.6em; border-radius: 1em; background: #8fa4e040; }
+.warmth progress::-webkit-progress-bar { height: 100%; }
+.warmth progress::-webkit-progress-value { height: 100%; background: #ffb347; transition: none; }
+.warmth progress::-moz-progress-bar { background: #ffb347; }
+.hint { color: #b4c0e0; }
 
 .ledger ul {
   display: flex;
@@ -98,6 +144,25 @@ dialog h2:focus { outline: none; }
   .controls button:not(.icon) svg { display: none; }
 }
 
+/* An upright window has a wide, low card, beside the title or else below it. */
+@media (orientation: portrait) {
+  .wish-card { grid-template-columns: 1fr 12.5em; gap: 0.4em 0.8em; width: 23rem; font-size: 0.78rem; }
+  .wish-card h2 { justify-content: start; gap: 0.6em; }
+  .warmth { grid-area: 1 / 2; }
+  .hint { grid-column: 1 / -1; }
+  .invitation { top: max(9rem, 50% - 35vw); }
+}
+@media (orientation: portrait) and (max-width: 40rem) {
+  main > header { padding: 0.75rem 0.75rem 0; }
+  main > header br { display: none; }
+  .wish-card { inset: 4.25rem 0.5rem auto; width: auto; padding-block: 0.5em; }
+  .invitation { top: max(12.25rem, 50% - 35vw); }
+}
+
+@media (orientation: landscape) {
+  .invitation { max-width: calc(100vw - 2 * var(--card-width) - 2.5rem); }
+}
+
 /* The forest reaches the foot of a window that's wider than it's tall. If that leaves no room for a
    row on each side, the ledger and the buttons stack up in the corners. */
 @media (orientation: landscape) and (width < 80rem) {
@@ -109,10 +174,13 @@ dialog h2:focus { outline: none; }
   .controls .icon { grid-column: 2; justify-self: end; }
 }
 
-/* A phone held sideways has the title, the invitation and any tooltip along its top. */
+/* A phone held sideways has the title, the invitation and the card along its top, and any tooltip
+   under the title. */
 @media (orientation: landscape) and (max-height: 32rem) {
+  main { --card-width: 11.5rem; }
   main > header { width: 11.75rem; padding: 0.75rem 0 0 0.75rem; }
-  .invitation { inset: 0.75rem 12rem auto; padding-inline: 0; }
+  .invitation { inset: 0.75rem 12.25rem auto; padding-inline: 0; }
+  .wish-card { inset: 0.5rem 0.5rem auto auto; gap: 0.3em; padding: 0.5em 0.7em; font-size: 0.75rem; }
   .controls button:not(.icon) svg { display: none; }
-  .tip { inset: 0.75rem 0.75rem auto auto !important; max-width: 10.5rem !important; }
+  .tip { inset: 8rem auto auto 0.75rem !important; max-width: 10.5rem !important; }
 }

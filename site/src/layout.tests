@@ -10,7 +10,7 @@ import ./viewer { look, on_screen, open_page, pass_time, units, window_of }
 with test_tabs
 
 fn words_and_buttons(tab: BrowserTab) -> List<BoundingBox> {
-  tab.bounding_boxes(css("header, .invitation, .ledger, .controls button"))
+  tab.bounding_boxes(css("header, .wish-card, .invitation, .ledger, .controls button"))
 }
 
 fn box_around(center: Vec2, radius: F32, zoom: F32, window: Vec2) -> BoundingBox {

@@ -4,6 +4,7 @@ import widgets/dialog { Dialog }
 import widgets/shortcuts { Command }
 import widgets/tooltips { Tooltips }
 import ./belt { Tally }
+import ./card { Card }
 import ./field { Side }
 import ./session
 
@@ -67,8 +68,9 @@ fn explain() {
 pub view Panel() {
   <header>
     <h1>"Lights for the Long Night"</h1>
-    <p>"Drag the field to squeeze it."<br/>"Tap to shake it."</p>
+    <p>"Drag the field to squeeze it. "<br/>"Tap to shake it."</p>
   </header>
+  <Card/>
   if session.world.belt.light == Tally {} {
     <p class="invitation">"Drag the field to light the sky."</p>
   }
