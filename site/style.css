@@ -88,6 +88,7 @@ main > header, .ledger { border-radius: 2rem; background: #07081590; box-shadow:
 .warmth progress::-webkit-progress-value { height: 100%; background: #ffb347; transition: none; }
 .warmth progress::-moz-progress-bar { background: #ffb347; }
 .hint { color: #b4c0e0; }
+.dawn { color: #ffe2a8; font: italic 1.35em/1.2 Georgia, serif; }
 
 .ledger ul {
   display: flex;

@@ -11,8 +11,8 @@ import ./lines
 import ./nest { Nest }
 import ./trees
 import ./viewer {
-  Seen, drag, look, open_in_a_gust, open_page, pass_time, play_first_night, point_at, seen_along,
-  seen_at, sky_at, twin_of, units,
+  Seen, drag, look, open_in_a_gust, open_page, pass_time, play_spell, point_at, seen_along, seen_at,
+  sky_at, twin_of, units,
 }
 
 with test_tabs
@@ -312,7 +312,7 @@ test "the Forest button goes in, its key comes out, and the explanation opens an
   expect not tab.is_visible("Where the lights come from")
 }
 
-test "the eggs lie in their nest until their wishes have hatched them all" {
+test "each egg lies in the nest until its wish has hatched it" {
   set_time_limit(20m)
   tab = open_in_a_gust()
   look(tab)
@@ -320,13 +320,18 @@ test "the eggs lie in their nest until their wishes have hatched them all" {
   for shell in shells { expect seen_at(tab, shell.center).red > 140 }
 
   tab.press("g")
-  play_first_night(tab)
-  pass_time(tab, 40s)
-  expect tab.texts(css(".herd")) == ["0 of 12 dinosaurs awake"]
+  for key in ["s", "w"] { play_spell(tab, [key]) }
+  pass_time(tab, 30s)
+  expect tab.texts(css(".herd")) == ["0 of 11 dinosaurs awake"]
   look(tab)
-  for shell in shells {
-    expect not is_hide(seen_at(tab, shell.center - vec2(0, 0.02)))
-  }
+  expect shells.map(shell => is_hide(seen_at(tab, shell.center - vec2(0, 0.02))))
+    == [false, false, true]
+
+  // The last hatchling stays awake, so the snow shows only once it has wandered off.
+  play_spell(tab, ["left"])
+  pass_time(tab, 12s)
+  look(tab)
+  expect not is_hide(seen_at(tab, shells[2].center))
 }
 
 test "tipped specks circle their lines, the slow ones in amber and the fast ones in blue" {

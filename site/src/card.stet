@@ -9,6 +9,7 @@ import ./sky { Look, Sky }
 pub view Card() {
   <section class="wish-card" aria-label="The night">
     if session.world.nest.wish() is some(wish) { <Wish wish={wish}/> }
+    if session.world.night_length() is some(seconds) { <Dawn seconds={seconds}/> }
   </section>
 }
 
@@ -35,6 +36,11 @@ view Wish(wish: Sky) {
     <progress value={@warmth} max={seconds_to_hatch * steps_per_second}></progress>
   </label>
   <p class="hint">{hint_for(wish.left, wish.right)}</p>
+}
+
+view Dawn(seconds: Int) {
+  <h2>"Night {session.world.night}"</h2>
+  <p class="dawn" role="status">{dawn_news(seconds)}</p>
 }
 
 // Each look has a shape of its own: green is tall rays, red a high fringe, and dark a few stars.
@@ -70,6 +76,10 @@ fn in_words(wish: Sky) -> Text {
 fn warmth_in_words(steps: Int) -> Text {
   if steps == 0 { return "The egg is cold" }
   "Warmth {steps / steps_per_second} of {seconds_to_hatch}"
+}
+
+fn dawn_news(seconds: Int) -> Text {
+  "Dawn came after {seconds / 60}:{(seconds % 60).zero_pad(2)}."
 }
 
 // A long drag takes the other side with it, so a sky that's half dark needs a short one.

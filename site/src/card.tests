@@ -1,5 +1,5 @@
 import test_tabs { BrowserTab, css }
-import ./viewer { open_page, pass_time, play_spell }
+import ./viewer { open_page, pass_time, play_first_night, play_spell, units }
 
 with test_tabs
 
@@ -48,9 +48,35 @@ test "each egg in turn has its own wish, picture and hint" {
   expect tab.bounding_box(css(".wish .look-green")).x < tab.bounding_box(css(".wish .look-dark")).x
 }
 
+fn light_counted(tab: BrowserTab) -> List<Int> {
+  ["red", "green", "violet"].map(color => units(tab, color))
+}
+
+test "S, W and the left arrow bring the dawn, whose time stays in place of the wish" {
+  set_time_limit(20m)
+  tab = open_page()
+  play_first_night(tab)
+  expect tab.texts(css(".herd")) == ["12 of 12 dinosaurs awake"] and tab.count(css(".wish")) == 0
+  news = tab.texts(css(".dawn"))[0]
+  expect "Dawn came after 1:12." <= news <= "Dawn came after 1:29."
+
+  pass_time(tab, 1m)
+  light = light_counted(tab)
+  pass_time(tab, 1m)
+  expect light_counted(tab) == light and tab.texts(css(".dawn")) == [news]
+  expect tab.texts(css(".herd")) == ["12 of 12 dinosaurs awake"]
+}
+
 test warmth_in_words {
   0   => "The egg is cold"
   1   => "Warmth 0 of 12"
   300 => "Warmth 5 of 12"
   719 => "Warmth 11 of 12"
+}
+
+test dawn_news {
+  79   => "Dawn came after 1:19."
+  59   => "Dawn came after 0:59."
+  65   => "Dawn came after 1:05."
+  3600 => "Dawn came after 60:00."
 }

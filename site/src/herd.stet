@@ -1,4 +1,5 @@
 // What the dinosaurs do. They sleep in the dark, and wake to watch the sky and follow its light.
+// By day, they never sleep.
 import random { Rng }
 import shading { Vec2, abs, clamp, sign }
 import ./glow { Glow }
@@ -57,9 +58,11 @@ pub fn Dinosaur.is_awake(self) -> Bool { @awake_for > 0 }
 // It stands a little in front of the crest, clear of the thicket.
 pub fn Dinosaur.foot(self) -> Vec2 { @row.point(@along) - @row.up(@along) * @row.footing }
 
-pub fn Dinosaur.step(edit self, glow: Glow, seconds: F32, edit rng: Rng) {
+pub fn Dinosaur.step(edit self, glow: Glow, is_day: Bool, seconds: F32, edit rng: Rng) {
+  claim if is_day { @is_awake() }
+
   (left, right) = (brightness_over(@along - 0.2, glow), brightness_over(@along + 0.2, glow))
-  is_dazzled = max(left, right) > @wakes_at
+  is_dazzled = is_day or max(left, right) > @wakes_at
   is_home = abs(@home - @along) <= close_enough
   if is_dazzled {
     @awake_for = wakeful_seconds

@@ -3,7 +3,7 @@ import ./glow { glow_of }
 fn watch(edit dinosaur: Dinosaur, glow: Glow, seconds: Int) {
   var rng = random.new(1)
   for _ in 0..seconds * 60 {
-    dinosaur.step(glow, 1.0 / 60, edit rng)
+    dinosaur.step(glow, false, 1.0 / 60, edit rng)
     expect abs(dinosaur.along - dinosaur.home) <= range
   }
 }
@@ -35,7 +35,7 @@ test "it spends most of its time on the brighter side of its home" {
   var dinosaur = light_sleeper(), rng = random.new(1), steps_on_the_right = 0
   glow = glow_of(12, :north, 30)
   for _ in 0..20_000 {
-    dinosaur.step(glow, 1.0 / 60, edit rng)
+    dinosaur.step(glow, false, 1.0 / 60, edit rng)
     if dinosaur.along > dinosaur.home { steps_on_the_right += 1 }
   }
 

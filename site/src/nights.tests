@@ -1,5 +1,6 @@
 // Whole nights in the world, played as a viewer would play them.
 import shading { Vec2, vec2 }
+import ./belt { Tally }
 import ./field { Drag, Side }
 import ./nest { Night }
 import ./pace { steps_per_second }
@@ -8,17 +9,21 @@ import ./world { World }
 
 type Key = s | w | arrow(Side)
 
+fn press(edit world: World, key: Key) {
+  match key {
+    :s => world.squeeze()
+    :w => world.shake()
+    :arrow(side) => world.hold_side(side)
+  }
+}
+
 // Holds the arrows, and presses the other keys every `steps_apart`. Returns the second in which
 // each egg hatched.
 fn play(edit world: World, keys: [Key], seconds: Int, steps_apart: Int = 60) -> List<Int> {
   var hatchings = List<Int>()
   for step in 0..seconds * steps_per_second {
     for key in keys {
-      match key {
-        :s => if step % steps_apart == 0 { world.squeeze() }
-        :w => if step % steps_apart == 0 { world.shake() }
-        :arrow(side) => world.hold_side(side)
-      }
+      if key is :arrow(_) or step % steps_apart == 0 { press(edit world, key) }
     }
 
     eggs = world.nest.eggs.size
@@ -86,6 +91,44 @@ test "every wish is met in half a minute by keys alone, whether they're pressed 
   set_time_limit(5m)
   var world = World(1, night: Night(each(1, 2, 3)))
   expect play_night(edit world, steps_apart: each(60, 2)).size == 3
+}
+
+test "the night is timed from its first flash to its last hatching, and rounded down" {
+  set_time_limit(2m)
+  var world = World.opening(), steps = 0
+  _ = play(edit world, [], each(0, 7))
+  world.squeeze()
+  while world.belt.light == Tally {} { world.step() }
+  while world.nest.wish() is some(wish) {
+    expect world.night_length() is none and not world.is_day()
+    for key in keys_for(wish.left, wish.right) { press(edit world, key) }
+    world.step()
+    steps += 1
+  }
+
+  expect world.night_length() == steps / 60
+}
+
+fn afterglow(world: World) -> F32 { world.glow.overhead(0, 32).total() }
+
+test "by day all twelve stay awake, and only the field makes light" {
+  set_time_limit(2m)
+  var world = World.opening()
+  _ = play_night(edit world)
+  length = world.night_length() else panic("there's no dawn")
+  expect 72 <= length <= 89
+
+  _ = play(edit world, [], 60)
+  light = world.belt.light
+  for _ in 0..60 * steps_per_second {
+    world.step()
+    expect world.herd.count(dinosaur => dinosaur.is_awake()) == 12 and afterglow(world) < 0.01
+  }
+
+  expect world.belt.light == light
+  _ = play(edit world, [:s], 5)
+  expect world.belt.light.green > light.green + 1000 and afterglow(world) > 20
+  expect world.night_length() == length
 }
 
 // Drags on the right: a short one that fits an upright phone, and a firm one in a wide window. A

@@ -18,6 +18,7 @@ import ./wind { Wind }
 const squeeze_seconds = 2.2
 const squeeze_pressure: F32 = 0.8
 
+// `lit_steps` are those from the night's first flash until dawn, and `day_steps` those since dawn.
 pub type World {
   pub readonly night: Night,
   pub readonly belt: Belt,
@@ -31,6 +32,8 @@ pub type World {
   pushes: [Push; 2] = [Push(); 2],
   squeeze_left: F32 = 0,
   steps: Int = 0,
+  lit_steps: Int = 0,
+  day_steps: Int = 0,
   rng: Rng,
 }
   // The sky has been given just the light that the specks have paid for, in each color.
@@ -41,6 +44,11 @@ pub type World {
   claim @belt.specks.all(speck => speck.is_trapped() or speck.route.turn <= journeys.deep)
   // Each egg that hatches joins the herd.
   claim @herd.size + @nest.eggs.size == 12
+  // There's no daylight until every egg has hatched, and from then on the whole herd is awake.
+  claim if @nest.eggs.size > 0 { @day_steps == 0 }
+  claim if @nest.eggs.size == 0 { @herd.all(dinosaur => dinosaur.is_awake()) }
+  // The night isn't timed until its first flash.
+  claim if @belt.light == Tally {} { @lit_steps == 0 }
 
 pub fn World.new(seed: Int, night: Night = 1) -> World {
   var rng = random.new(seed)
@@ -77,6 +85,19 @@ pub fn World.opening() -> World {
 
 // Seconds for the shaders. They start again each hour, before an F32 gets too coarse for them.
 pub fn World.time(self) -> F32 { F32(@steps % (3600 * steps_per_second)) / steps_per_second }
+
+pub fn World.is_day(self) -> Bool {
+  claim result == (@herd.size == 12)
+
+  @nest.eggs.is_empty()
+}
+
+// The whole seconds from the night's first flash to its last hatching, once that has come.
+pub fn World.night_length(self) -> Int? {
+  claim if @nest.eggs.size == 0 { result == @lit_steps / 60 } else { result is none }
+
+  if @is_day() { @lit_steps / steps_per_second } else { none }
+}
 
 spec fn World.is_held(self) -> Bool { @hand.drag is not none }
 
@@ -151,7 +172,12 @@ pub fn World.step(edit self) {
     @watch.seen.sum(flashes => flashes.count(flash => flash.pole == :north)) >= 100
   }
 
+  // A step is timed if it comes after the first flash, and not after the last hatching.
+  spec is_timed = old @belt.light != Tally {} and old @nest.eggs.size > 0
+  claim @lit_steps == old @lit_steps + (if is_timed { 1 } else { 0 })
+
   @steps += 1
+  if @is_day() { @day_steps += 1 } else if @belt.light != Tally {} { @lit_steps += 1 }
   @disturb_field()
   spill.tip_some(edit @belt, @field, step_seconds, edit @rng)
   flashes = @belt.step()
@@ -160,7 +186,8 @@ pub fn World.step(edit self) {
   @glow.step(flashes, step_seconds)
   @watch.step(flashes)
   if @nest.bask(@watch.sky()) is some(hatchling) { @herd.push(hatchling) }
-  for edit dinosaur in @herd { dinosaur.step(@glow, step_seconds, edit @rng) }
+  is_day = @nest.eggs.is_empty()
+  for edit dinosaur in @herd { dinosaur.step(@glow, is_day, step_seconds, edit @rng) }
 }
 
 fn World.disturb_field(edit self) {
