@@ -89,6 +89,18 @@ main > header, .ledger { border-radius: 2rem; background: #07081590; box-shadow:
 .warmth progress::-moz-progress-bar { background: #ffb347; }
 .hint { color: #b4c0e0; }
 .dawn { color: #ffe2a8; font: italic 1.35em/1.2 Georgia, serif; }
+.again {
+  min-height: 2.75rem;
+  padding-inline: 0.6em;
+  border: 0;
+  border-radius: 2rem;
+  color: #2a1500;
+  background: #ffd58a;
+  font-size: 1.05em;
+  pointer-events: auto;
+}
+.again:hover { background: #ffe6b8; }
+.again kbd { color: inherit; background: none; border-color: #2a150060; }
 
 .ledger ul {
   display: flex;
@@ -151,6 +163,7 @@ dialog h2:focus { outline: none; }
   .wish-card h2 { justify-content: start; gap: 0.6em; }
   .warmth { grid-area: 1 / 2; }
   .hint { grid-column: 1 / -1; }
+  .again { grid-area: 1 / 2 / 3; align-self: center; }
   .invitation { top: max(9rem, 50% - 35vw); }
 }
 @media (orientation: portrait) and (max-width: 40rem) {

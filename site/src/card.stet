@@ -6,10 +6,16 @@ import ./pace { steps_per_second }
 import ./session
 import ./sky { Look, Sky }
 
-pub view Card() {
+pub view Card(on.another_night) {
   <section class="wish-card" aria-label="The night">
     if session.world.nest.wish() is some(wish) { <Wish wish={wish}/> }
-    if session.world.night_length() is some(seconds) { <Dawn seconds={seconds}/> }
+    if session.world.night_length() is some(seconds) {
+      <h2>"Night {session.world.night}"</h2>
+      <p class="dawn" role="status">{dawn_news(seconds)}</p>
+      <button class="again" aria-keyshortcuts="N" on.click={on.another_night()}>
+        <Icon name={icons.moon}/>"Another night"<kbd aria-hidden="true">"N"</kbd>
+      </button>
+    }
   </section>
 }
 
@@ -36,11 +42,6 @@ view Wish(wish: Sky) {
     <progress value={@warmth} max={seconds_to_hatch * steps_per_second}></progress>
   </label>
   <p class="hint">{hint_for(wish.left, wish.right)}</p>
-}
-
-view Dawn(seconds: Int) {
-  <h2>"Night {session.world.night}"</h2>
-  <p class="dawn" role="status">{dawn_news(seconds)}</p>
 }
 
 // Each look has a shape of its own: green is tall rays, red a high fringe, and dark a few stars.

@@ -23,6 +23,10 @@ test "the page opens on a cold egg's wish for green, which one press of S warms 
   pass_time(tab, 25s)
   expect tab.texts(css(".wish-card h2")) == ["Night 1 Egg 1 of 3"]
   expect halves_shown(tab) == ["dark", "dark"] and warmth_shown(tab) == "The egg is cold"
+
+  before = tab.texts(css(".wish-card, .ledger"))
+  tab.press("n")
+  expect tab.texts(css(".wish-card, .ledger")) == before and not tab.is_visible("Another night")
 }
 
 test "each half is shown by itself, and is ticked if it's as wished" {

@@ -131,6 +131,29 @@ test "by day all twelve stay awake, and only the field makes light" {
   expect world.night_length() == length
 }
 
+test "another night begins only at dawn, and keeps nothing of the storm that was raging" {
+  set_time_limit(5m)
+  var world = World.opening()
+  for night in 1..=4 {
+    world.begin_another_night()
+    expect world.night == night
+    _ = play_night(edit world)
+
+    world.toggle_wind()
+    world.press(vec2(3, -1))
+    for key in [Key.s, :w, :arrow(:left)] { press(edit world, key) }
+    for _ in 0..2 * steps_per_second { world.step() }
+    world.begin_another_night()
+
+    var waiting = copy world
+    for _ in 0..30 * steps_per_second { waiting.step() }
+    expect waiting.belt.light == Tally {} and afterglow(waiting) == 0 and not waiting.wind.is_on
+    expect waiting.belt.specks.size == 1200 and waiting.field.is_at_rest()
+    expect waiting.herd.size == 9 and not waiting.herd.any(dinosaur => dinosaur.is_awake())
+    expect waiting.nest.eggs.size == 3 and waiting.nest.warmth == 0
+  }
+}
+
 // Drags on the right: a short one that fits an upright phone, and a firm one in a wide window. A
 // long one from near the pole would take the other side with it, and leave neither half dark.
 const drags = [

@@ -18,6 +18,7 @@ type Action =
   | toggle_view
   | zoom_in
   | zoom_out
+  | another_night
   | explain
 
 const commands: List<Command<Action>> = [
@@ -29,15 +30,21 @@ const commands: List<Command<Action>> = [
   Command { id: :toggle_view, label: "Visit the forest, or leave it", keys: "f" },
   Command { id: :zoom_in, label: "Zoom in", keys: "i" },
   Command { id: :zoom_out, label: "Zoom out", keys: "o" },
+  Command { id: :another_night, label: "Another night, once dawn has come", keys: "n" },
   Command { id: :explain, label: "How it works", keys: "?" },
 ]
 
 var listener = shortcuts.Listener()
 var is_explaining = false
 
+// The commands whose keys may still be down from the night before, and so mustn't repeat.
+var stale = List<Action>()
+
 pub fn hear_key(event: KeyEvent) {
   chosen = @listener.press(event, commands) else return
-  if event.repeat and chosen is :toggle_wind | :toggle_view { return }
+  if event.repeat and chosen is :toggle_wind | :toggle_view | :another_night { return }
+  if event.repeat and @stale.has(chosen) { return }
+  @stale.retain(id => id != chosen)
   match chosen {
     :squeeze => session.squeeze()
     :push(side) => if not @is_explaining { session.hold_side(side) }
@@ -46,6 +53,7 @@ pub fn hear_key(event: KeyEvent) {
     :toggle_view => session.toggle_view()
     :zoom_in => session.zoom_by(zoom_step)
     :zoom_out => session.zoom_by(1.0 / zoom_step)
+    :another_night => if not @is_explaining { begin_another_night() }
     :explain => explain()
   }
 }
@@ -60,6 +68,12 @@ pub fn hear_key_lift(event: KeyEvent) {
   }
 }
 
+fn begin_another_night() {
+  if not session.world.is_day() { return }
+  session.begin_another_night()
+  @stale = commands.map(command => command.id)
+}
+
 fn explain() {
   @is_explaining = true
   session.release_sides()
@@ -70,13 +84,14 @@ pub view Panel() {
     <h1>"Lights for the Long Night"</h1>
     <p>"Drag the field to squeeze it. "<br/>"Tap to shake it."</p>
   </header>
-  <Card/>
+  <Card on.another_night={begin_another_night()}/>
   if session.world.belt.light == Tally {} {
     <p class="invitation">"Drag the field to light the sky."</p>
   }
   <footer>
     <Ledger/>
-    <Controls/>
+    // Each night has new buttons, so that lifting the space bar can't click one of the old.
+    <Controls key={session.world.night}/>
   </footer>
   if @is_explaining { <Explanation/> }
   <Tooltips popup_class="tip"/>
@@ -155,7 +170,16 @@ view Explanation() {
         "one unit of energy into light. Slow, amber specks are spent high up, where the air "
         "glows red. Fast, blue ones dive on into the green, and the fastest reach a violet hem."
       </p>
-      <p>"Some dinosaurs wake at a glimmer. Can you wake them all, and hatch their eggs?"</p>
+      <p>
+        "Each egg wishes for a sky. The left half and the right are each judged by their flashes "
+        "in the last five seconds: dark if there were fewer than 100, red if more than half were "
+        "red, and otherwise green."
+      </p>
+      <p>
+        "The egg warms while both halves match its wish, and cools while they don't. It hatches "
+        "with twelve seconds of warmth. Hatch all three to bring the dawn, and then try another "
+        "night, which has other wishes."
+      </p>
       <shortcuts.Sheet commands={commands}/>
       <button class="primary" on.click={@is_explaining = false}>"Close"</button>
     </div>

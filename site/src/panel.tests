@@ -1,5 +1,6 @@
 import test_tabs { BrowserTab, css }
-import ./viewer { open_page, pass_time, units }
+import ./viewer { hurry_to_dawn, open_page, pass_time, units }
+import ./world { World }
 
 with test_tabs
 
@@ -99,4 +100,65 @@ test "the explanation opens at its beginning, even if it doesn't fit the window"
     expect tab.bounding_box(css("dialog h2")).y > tab.bounding_box(css("dialog")).y
     tab.press("escape")
   }
+}
+
+fn night_shown(tab: BrowserTab) -> Text { tab.texts(css(".wish-card h2"))[0] }
+
+test "another night begins dark and calm at the same zoom, though keys are still repeating" {
+  set_time_limit(20m)
+  tab = open_page()
+  hurry_to_dawn(tab)
+  for key in ["f", "g"] { tab.press(key) }
+  held = ["s", "left", "w", "o"]
+  for key in held { tab.key_down(key) }
+  pass_time(tab, 2s)
+  tab.click("Another night")
+  for _ in 0..30 {
+    for key in held { tab.key_repeat(key) }
+    pass_time(tab, 1s)
+  }
+
+  expect night_shown(tab) == "Night 2 Egg 1 of 3" and not tab.is_visible("Another night")
+  expect tab.texts(css(".wish b")) == ["dark on the left and green on the right"]
+  expect tab.texts(css(".herd")) == ["0 of 9 dinosaurs awake"] and tab.is_visible(invitation)
+  expect flashes(tab) == 0 and units(tab, "carried") == World.opening().belt.energy()
+  expect tab.texts(css(`[aria-pressed="true"]`)) == ["Forest on"]
+
+  for key in held { tab.key_up(key) }
+  tab.key_down("right")
+  pass_time(tab, 20s)
+  expect night_shown(tab) == "Night 2 Egg 2 of 3"
+
+  // A key that has been pressed afresh repeats again.
+  tab.key_up("right")
+  tab.key_down("w")
+  for _ in 0..25 {
+    tab.key_repeat("w")
+    pass_time(tab, 1s)
+  }
+
+  expect night_shown(tab) == "Night 2 Egg 3 of 3"
+
+  tab.reload()
+  pass_time(tab, 100ms)
+  expect night_shown(tab) == "Night 1 Egg 1 of 3"
+}
+
+test "N begins another night only if it's pressed after dawn, with the explanation closed" {
+  set_time_limit(20m)
+  tab = open_page()
+  tab.key_down("n")
+  hurry_to_dawn(tab)
+  tab.key_repeat("n")
+  tab.key_up("n")
+  for key in ["?", "n", "escape"] { tab.press(key) }
+  expect night_shown(tab) == "Night 1"
+
+  // Lifting the space bar clicks the button that it was pressed on.
+  tab.focus("Squeeze")
+  tab.key_down("space")
+  tab.press("n")
+  tab.key_up("space")
+  pass_time(tab, 5s)
+  expect night_shown(tab) == "Night 2 Egg 1 of 3" and flashes(tab) == 0
 }

@@ -30,6 +30,11 @@ pub fn shake() { @world.shake() }
 
 pub fn toggle_wind() { @world.toggle_wind() }
 
+pub fn begin_another_night() {
+  @world.begin_another_night()
+  @pointers = gestures.Pointers()
+}
+
 pub fn toggle_view() { @lens.toggle() }
 
 pub fn zoom_by(factor: F32) { @lens.zoom_by(factor) }
@@ -53,13 +58,18 @@ pub fn follow(event: PointerEvent) {
 }
 
 pub fn let_go(event: PointerEvent) {
-  @pointers.cancel(event)
-  @world.release()
+  if forget(event) { @world.release() }
 }
 
 pub fn cancel(event: PointerEvent) {
+  if forget(event) { @world.cancel_press() }
+}
+
+// Returns false if the pointer already counted as lifted, as one from the night before does.
+fn forget(event: PointerEvent) -> Bool {
+  count = @pointers.count()
   @pointers.cancel(event)
-  @world.cancel_press()
+  @pointers.count() < count
 }
 
 // A button or a key that's lifted in another window may never be reported.

@@ -1,5 +1,5 @@
 import test_tabs { BrowserTab, css }
-import ./viewer { drag, open_page, pass_time, point_at, swipe, units }
+import ./viewer { drag, hurry_to_dawn, open_page, pass_time, point_at, swipe, units }
 
 with test_tabs
 
@@ -134,4 +134,19 @@ test "a held arrow lets go when the explanation opens, or when its lift may not 
   }
 
   expect settles(tab)
+}
+
+test "a finger from the night before neither drags, nor pinches, nor lets go for another" {
+  set_time_limit(20m)
+  tab = open_page()
+  hurry_to_dawn(tab)
+  swipe(tab, grip, pulled)
+  tab.press("n")
+  tab.finger_move(css("canvas"), 400.0, 250.0)
+  expect light_in(tab, 5s) == 0
+
+  tab.finger_down(css("canvas"), 50.0, 180.0, finger: 2)
+  tab.finger_move(css("canvas"), 170.0, 210.0, finger: 2)
+  tab.finger_up()
+  expect is_dragged(tab) and not settles(tab)
 }

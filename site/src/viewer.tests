@@ -42,7 +42,8 @@ pub fn look(tab: BrowserTab) {
 }
 
 // For half a minute, holds any arrow among these keys, and presses any other each second.
-pub fn play_spell(tab: BrowserTab, keys: [Str]) {
+pub fn play_spell(tab: BrowserTab, keys: [Str], is_hurried: Bool = false) {
+  heading = tab.texts(css(".wish-card h2"))
   arrows = keys.filter(key => key is "left" | "right")
   for key in arrows { tab.key_down(key) }
   for _ in 0..30 {
@@ -51,6 +52,7 @@ pub fn play_spell(tab: BrowserTab, keys: [Str]) {
     }
 
     pass_time(tab, 1s)
+    if is_hurried and tab.texts(css(".wish-card h2")) != heading { break }
   }
 
   for key in arrows { tab.key_up(key) }
@@ -58,6 +60,12 @@ pub fn play_spell(tab: BrowserTab, keys: [Str]) {
 
 pub fn play_first_night(tab: BrowserTab) {
   for key in ["s", "w", "left"] { play_spell(tab, [key]) }
+}
+
+// Makes each of a night's three skies with these keys, but only until its egg hatches.
+pub fn hurry_to_dawn(tab: BrowserTab, spells: [[Str]] = [["s"], ["w"], ["left"]]) {
+  for keys in spells { play_spell(tab, keys, is_hurried: true) }
+  expect tab.is_visible("Another night")
 }
 
 // The canvas fills the window, which a test may have resized.

@@ -76,11 +76,22 @@ spec fn World.is_untouched(self) -> Bool {
     and @nest.warmth == 0
 }
 
-// The world as a visitor first sees it.
-pub fn World.opening() -> World {
-  claim result.is_untouched()
+// The world as a visitor first sees it, and as each later night begins.
+pub fn World.opening(night: Night = 1) -> World {
+  claim result.is_untouched() and result.night == night
 
-  World(1)
+  World(1, night: night)
+}
+
+// Once dawn has come, begins the next night.
+pub fn World.begin_another_night(edit self) {
+  claim if old @nest.eggs.size == 0 {
+    @is_untouched() and @night == old @night + 1
+  } else {
+    identical(self, old self)
+  }
+
+  if @is_day() { self = World.opening(night: @night + 1) }
 }
 
 // Seconds for the shaders. They start again each hour, before an F32 gets too coarse for them.
