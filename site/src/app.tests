@@ -11,8 +11,8 @@ import ./lines
 import ./nest { Nest }
 import ./trees
 import ./viewer {
-  Seen, drag, look, open_in_a_gust, open_page, pass_time, play_spell, point_at, seen_along, seen_at,
-  sky_at, twin_of, units,
+  Seen, drag, hurry_to_dawn, look, open_in_a_gust, open_page, pass_time, play_spell, point_at,
+  seen_along, seen_at, sky_at, twin_of, units,
 }
 
 with test_tabs
@@ -331,7 +331,43 @@ test "each egg lies in the nest until its wish has hatched it" {
   play_spell(tab, ["left"])
   pass_time(tab, 12s)
   look(tab)
-  expect not is_hide(seen_at(tab, shells[2].center))
+
+  // Sunlit snow is warm too, but far whiter than an egg.
+  expect seen_at(tab, shells[2].center).blue > 185
+}
+
+test "the sunrise spreads down the forest in ten seconds, and an aurora still shows by day" {
+  set_time_limit(20m)
+  (far_snow, near_snow) = (Row.ridge.point(-0.25) + vec2(0, 0.03), vec2(-0.25, 0.39))
+  tab = open_page()
+  hurry_to_dawn(tab)
+  look(tab)
+  expect seen_at(tab, far_snow).red < 130 and seen_at(tab, near_snow).red < 130
+
+  pass_time(tab, 4s)
+  look(tab)
+  expect seen_at(tab, far_snow).red > 170 and seen_at(tab, near_snow).red < 130
+
+  pass_time(tab, 5s)
+  look(tab)
+  expect seen_at(tab, far_snow).red > 170 and seen_at(tab, near_snow).red > 170
+  expect seen_at(tab, vec2(0, -1.3)).blue > 220
+
+  pass_time(tab, 30s)
+  look(tab)
+  (low, high) = (sky_at(tab, 1, 140), sky_at(tab, 1, 250))
+  expect low.blue > low.green and high.blue > high.red
+
+  tab.press("s")
+  pass_time(tab, 4s)
+  look(tab)
+  expect sky_at(tab, 1, 140).green > low.green + 50 and sky_at(tab, 1, 250).red > high.red + 40
+
+  tab.press("n")
+  look(tab)
+  expect seen_at(tab, near_snow).red < 130
+  expect sky_at(tab, 1, 140).green < 50 and sky_at(tab, 1, 250).red < 50
+  for shell in Nest(2).shells() { expect seen_at(tab, shell.center).red > 140 }
 }
 
 test "tipped specks circle their lines, the slow ones in amber and the fast ones in blue" {

@@ -119,6 +119,7 @@ test "by day all twelve stay awake, and only the field makes light" {
   expect 72 <= length <= 89
 
   _ = play(edit world, [], 60)
+  expect world.sunrise() == 1
   light = world.belt.light
   for _ in 0..60 * steps_per_second {
     world.step()

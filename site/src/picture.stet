@@ -30,6 +30,7 @@ pub fn draw(world: World, lens: Lens, canvas: HTMLCanvasElement) {
     gust: world.wind.pressure(),
     left_light: shed_by(world.glow.overhead(0, line_count / 2)),
     right_light: shed_by(world.glow.overhead(line_count / 2, line_count / 2)),
+    sunrise: world.sunrise(),
   }
 
   cells = gpu.Buffer.of(world.glow.cells)
@@ -101,8 +102,10 @@ fn show(take frame: Frame, scene: Texture, stage: Stage) {
   bloom = blur(edit frame, smeared, vec2(0, 0.14 / stage.camera.size.y))
   frame.render_to_screen(black, (edit pass) => pass.fill(pixel => {
     halo = pixel.sample(bloom, pixel.uv).rgb()
-    light = pixel.sample(scene, pixel.uv).rgb()
-      + halo * (0.06 + 0.25 * smoothstep(0.1, 0.6, max(halo.r, halo.g)))
+
+    // By day nearly everything is bright, and as much bloom would wash it out.
+    blaze = smoothstep(0.1, 0.6, max(halo.r, halo.g)) * (1 - 0.85 * stage.sunrise)
+    light = pixel.sample(scene, pixel.uv).rgb() + halo * (0.06 + 0.25 * blaze)
 
     // A little grain hides the steps between dark colors, and bright ones ease toward white.
     grain = 0.96 + 0.08 * noise(vec2(pixel.x, pixel.y) - 0.5)

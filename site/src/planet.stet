@@ -4,6 +4,7 @@ import graphics { Texture }
 import shading {
   Camera2d, Rgb, Rgba, Vec2, abs, exp, fract, noise, rgb, sin, smoothstep, sqrt, vec2, white,
 }
+import ./dawn
 import ./globe { Polar }
 import ./hills { Row }
 import ./stage { Stage }
@@ -42,7 +43,8 @@ fn mountains(at: Vec2, stage: Stage) -> Rgba {
   top = size * (1 - 1.15 * abs(from_peak) + 0.12 * crags) - 0.02
   facing = smoothstep(0.03, -0.03, from_peak + crags * 0.45)
   rock = stage.light_on(at) * (0.06 + (0.06 + 0.75 * facing) * smoothstep(0, 0.14, height))
-  rock.with_alpha(stage.coverage(height - top))
+  haze = rgb(0.16, 0.03, 0.17) * dawn.reach(at, stage.sunrise)
+  (rock + haze).with_alpha(stage.coverage(height - top))
 }
 
 fn snowfields(at: Vec2, sky: Texture, stage: Stage) -> Rgb {
@@ -64,7 +66,8 @@ fn behind_hill(color: Rgb, row: Row, at: Vec2, stage: Stage) -> Rgb {
 fn snow(at: Vec2, depth: F32, stage: Stage) -> Rgb {
   ripples = noise(vec2(at.x * 9, depth * 70))
   stage.light_on(at) * (0.26 + 0.62 * exp(-max(depth, 0) * 11) + 0.08 * ripples)
-    * (1 - 0.5 * at.x.powi(4))
+      * (1 - 0.5 * at.x.powi(4))
+    + dawn.on_snow(at, depth, stage.sunrise, stage.time)
 }
 
 fn lake(at: Vec2, sky: Texture, stage: Stage) -> Rgb {
@@ -76,10 +79,12 @@ fn lake(at: Vec2, sky: Texture, stage: Stage) -> Rgb {
   }
 
   reflection = sky.sample((mirrored.point() - reflected.top_left) / reflected.size).rgb()
-  rgb(0.002, 0.007, 0.024) * (1 + ripples) + reflection * 0.5
+  rgb(0.002, 0.007, 0.024) * (1 + ripples)
+    + reflection * 0.5
+    + dawn.on_water(at, stage.sunrise, stage.time)
 }
 
-// The planet leans away from the sun, which lights only its southern end.
+// The planet leans away from the sun, which lights only its southern end until dawn.
 fn sea(at: Vec2, stage: Stage) -> Rgb {
   nearness = sqrt(max(1 - at.length_squared(), 0))
   southness = at.y * 0.95 - nearness * 0.25
@@ -90,5 +95,7 @@ fn sea(at: Vec2, stage: Stage) -> Rgb {
     rgb(0.015, 0.12, 0.36).mix(white, max(floes * 0.7, clouds * smoothstep(0.4, 0.7, southness)))
   sunlight = rgb(0.9, 0.3, 0.25).mix(rgb(1.3, 1.3, 1.2), smoothstep(0.55, 0.9, southness))
   light = rgb(0.09, 0.07, 0.16) + sunlight * smoothstep(0.3, 0.8, southness)
-  surface.mix(rgb(0.4, 0.55, 0.9), exp(-nearness * 7)) * light
+  daylight = rgb(0.9, 0.62, 0.55).mix(rgb(0.2, 0.2, 0.45), smoothstep(0.2, 0.9, southness))
+  surface.mix(rgb(0.4, 0.55, 0.9), exp(-nearness * 7))
+    * light.mix(daylight, smoothstep(0.5, 1, stage.sunrise))
 }

@@ -1,5 +1,6 @@
-// What's behind everything else: the stars, the unlit air, and the sun's glare from below.
+// What's behind everything else: the stars, the air, and the sun.
 import shading { Rgb, Vec2, exp, floor, noise, random, rgb, sin, smoothstep, vec2 }
+import ./dawn
 import ./globe { Polar }
 import ./stage { Stage }
 
@@ -9,17 +10,19 @@ pub fn color_at(at: Vec2, stage: Stage) -> Rgb {
   starlight = (stars(at, 5, stage) + stars(at, 17, stage) * 0.2) * smoothstep(0, 0.6, height)
   mist = stage.aurora_light(at) * (0.22 * exp(-height * 6))
   nebula(at)
-    + starlight
+    + starlight * (1 - stage.sunrise * smoothstep(1.2, 0.8, height))
     + sun(at, stage)
     + solar_wind(at, stage)
     + mist
+    + dawn.sky_at(at, stage.sunrise, stage.time)
     + air_color(height, at.y / max(place.radius, 1))
 }
 
-// Only a tall window shows the sun itself. A wide one has just its glare.
+// By night, only a tall window shows the sun itself. A wide one has just its glare.
 fn sun(at: Vec2, stage: Stage) -> Rgb {
-  distance = (at - vec2(0, 2.05)).length() - 0.2
-  rgb(0.8, 0.25, 0.1) * exp(-max(distance, 0) * 4) + rgb(3, 2, 0.7) * stage.coverage(distance)
+  distance = (at - dawn.sun_center(stage.sunrise)).length() - dawn.sun_radius(stage.sunrise)
+  rgb(0.8, 0.25, 0.1) * exp(-max(distance, 0) * 4)
+    + rgb(3, 2, 0.7) * (stage.coverage(distance) * (1 + stage.sunrise))
 }
 
 // A gust streams up from the sun, and parts around the field.

@@ -9,6 +9,7 @@ pub const starlit = Stage {
   gust: 0,
   left_light: black,
   right_light: black,
+  sunrise: 0,
 }
 
 // Whether a shape is solid all the way round this point, as far out as `radius`.

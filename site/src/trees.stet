@@ -59,7 +59,8 @@ pub fn Tree.color_at(self, at: Vec2, stage: Stage) -> Rgba {
   trunk = max(abs(x) - 0.022 + 0.014 * y, y - 0.9)
 
   snow = boughs.snow * stage.coverage(boughs.distance * @height)
-  surface = rgb(0.015, 0.04, 0.03).mix(rgb(0.75, 0.8, 0.85), snow) + @mist
+  needles = rgb(0.015, 0.04, 0.03).mix(rgb(0.008, 0.065, 0.045), stage.sunrise)
+  surface = needles.mix(rgb(0.75, 0.8, 0.85), snow) + @mist
   (surface * stage.light_on(at)).with_alpha(stage.coverage(min(boughs.distance, trunk) * @height))
 }
 

@@ -2,6 +2,7 @@
 import random { Rng }
 import shading { Vec2, vec2 }
 import ./belt { Belt, Tally }
+import ./dawn
 import ./field { Field, Side }
 import ./glow { Glow }
 import ./hand { Hand }
@@ -101,6 +102,13 @@ pub fn World.is_day(self) -> Bool {
   claim result == (@herd.size == 12)
 
   @nest.eggs.is_empty()
+}
+
+// How far the sun has come up, from 0 to 1.
+pub fn World.sunrise(self) -> F32 {
+  claim if @nest.eggs.size > 0 { result == 0 }
+
+  min(F32(@day_steps) / (dawn.seconds * steps_per_second), 1)
 }
 
 // The whole seconds from the night's first flash to its last hatching, once that has come.
