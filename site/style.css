@@ -7,7 +7,7 @@ canvas:active { cursor: grabbing; }
 
 /* The words lie over the picture, and a drag goes through them. */
 main { --card-width: clamp(11.5rem, 21vw, 16rem); }
-main > header, main > footer, .invitation, .wish-card {
+main > header, main > footer, .invitation, .hatched, .wish-card {
   position: fixed;
   padding: 1rem 1.25rem;
   color: #b4c0e0;
@@ -30,8 +30,8 @@ h1, .herd, .wish-card h2 { margin: 0 0 0.3rem; color: #eafff4; font: italic 1.3r
 .herd { font-size: 1.1rem; }
 main > header, .ledger { border-radius: 2rem; background: #07081590; box-shadow: 0 0 2rem 1.5rem #07081590; }
 
-/* It lies in the empty air, where the aurora will be. */
-.invitation {
+/* They lie in the air over the forest, and never show together. */
+.invitation, .hatched {
   inset: max(6.5rem, 50% - min(33vh, 35vw)) 0 auto;
   width: fit-content;
   margin: 0 auto;
@@ -164,17 +164,17 @@ dialog h2:focus { outline: none; }
   .warmth { grid-area: 1 / 2; }
   .hint { grid-column: 1 / -1; }
   .again { grid-area: 1 / 2 / 3; align-self: center; }
-  .invitation { top: max(9rem, 50% - 35vw); }
+  .invitation, .hatched { top: max(9rem, 50% - 35vw); }
 }
 @media (orientation: portrait) and (max-width: 40rem) {
   main > header { padding: 0.75rem 0.75rem 0; }
   main > header br { display: none; }
   .wish-card { inset: 4.25rem 0.5rem auto; width: auto; padding-block: 0.5em; }
-  .invitation { top: max(12.25rem, 50% - 35vw); }
+  .invitation, .hatched { top: max(12.25rem, 50% - 35vw); }
 }
 
 @media (orientation: landscape) {
-  .invitation { max-width: calc(100vw - 2 * var(--card-width) - 2.5rem); }
+  .invitation, .hatched { max-width: calc(100vw - 2 * var(--card-width) - 2.5rem); }
 }
 
 /* The forest reaches the foot of a window that's wider than it's tall. If that leaves no room for a
@@ -193,7 +193,7 @@ dialog h2:focus { outline: none; }
 @media (orientation: landscape) and (max-height: 32rem) {
   main { --card-width: 11.5rem; }
   main > header { width: 11.75rem; padding: 0.75rem 0 0 0.75rem; }
-  .invitation { inset: 0.75rem 12.25rem auto; padding-inline: 0; }
+  .invitation, .hatched { inset: 0.75rem 12.25rem auto; padding-inline: 0; }
   .wish-card { inset: 0.5rem 0.5rem auto auto; gap: 0.3em; padding: 0.5em 0.7em; font-size: 0.75rem; }
   .controls button:not(.icon) svg { display: none; }
   .tip { inset: 8rem auto auto 0.75rem !important; max-width: 10.5rem !important; }

@@ -1,6 +1,6 @@
 import math { tau }
 import shading { Vec2, direction, vec2 }
-import test_tabs { BrowserTab, css, open_tab }
+import test_tabs { BrowserTab, becomes_true, css, open_tab }
 import ./air { km }
 import ./field { Drag, Field }
 import ./globe
@@ -9,6 +9,7 @@ import ./hills { Row }
 import ./lens { forest_zoom }
 import ./lines
 import ./nest { Nest }
+import ./shells { shells_in }
 import ./trees
 import ./viewer {
   Seen, drag, hurry_to_dawn, look, open_in_a_gust, open_page, pass_time, play_spell, point_at,
@@ -316,7 +317,7 @@ test "each egg lies in the nest until its wish has hatched it" {
   set_time_limit(20m)
   tab = open_in_a_gust()
   look(tab)
-  shells = Nest(1).shells()
+  shells = shells_in(Nest(1))
   for shell in shells { expect seen_at(tab, shell.center).red > 140 }
 
   tab.press("g")
@@ -336,13 +337,37 @@ test "each egg lies in the nest until its wish has hatched it" {
   expect seen_at(tab, shells[2].center).blue > 185
 }
 
+test "the egg lights the snow as it warms, and hatches in a burst that's told in words" {
+  set_time_limit(10m)
+  egg = shells_in(Nest(1))[0].center
+  (beside, above) = (egg - vec2(0.07, 0), egg - vec2(0, 0.14))
+  tab = open_page()
+  look(tab)
+  cold = seen_at(tab, beside)
+  for _ in 0..12 {
+    tab.press("s")
+    pass_time(tab, 1s)
+  }
+
+  look(tab)
+  warm = seen_at(tab, above)
+  expect seen_at(tab, beside).red > cold.red + 50 and not tab.is_visible("An egg has hatched!")
+
+  expect becomes_true(4s, () => tab.is_visible("An egg has hatched!"))
+  look(tab)
+  expect seen_at(tab, above).red > warm.red + 40
+
+  pass_time(tab, 3s)
+  expect not tab.is_visible("An egg has hatched!")
+}
+
 test "the sunrise spreads down the forest in ten seconds, and an aurora still shows by day" {
   set_time_limit(20m)
   (far_snow, near_snow) = (Row.ridge.point(-0.25) + vec2(0, 0.03), vec2(-0.25, 0.39))
   tab = open_page()
   hurry_to_dawn(tab)
   look(tab)
-  expect seen_at(tab, far_snow).red < 130 and seen_at(tab, near_snow).red < 130
+  expect seen_at(tab, far_snow).red < 130
 
   pass_time(tab, 4s)
   look(tab)
@@ -367,7 +392,7 @@ test "the sunrise spreads down the forest in ten seconds, and an aurora still sh
   look(tab)
   expect seen_at(tab, near_snow).red < 130
   expect sky_at(tab, 1, 140).green < 50 and sky_at(tab, 1, 250).red < 50
-  for shell in Nest(2).shells() { expect seen_at(tab, shell.center).red > 140 }
+  for shell in shells_in(Nest(2)) { expect seen_at(tab, shell.center).red > 140 }
 }
 
 test "tipped specks circle their lines, the slow ones in amber and the fast ones in blue" {

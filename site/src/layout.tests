@@ -4,6 +4,7 @@ import test_tabs { BoundingBox, BrowserTab, css, role }
 import ./herd { Dinosaur, sleeping_herd }
 import ./lens { forest_zoom }
 import ./nest { Nest }
+import ./shells { shells_in }
 import ./skeleton { Skeleton }
 import ./viewer { look, on_screen, open_page, pass_time, units, window_of }
 
@@ -30,7 +31,7 @@ test "on a phone held sideways, the nine sleepers and the three eggs are in sigh
     if zoom > 1 { tab.click("Forest") }
     pass_time(tab, 2s)
     look(tab)
-    for at in sleepers + Nest(1).shells().map(shell => shell.center) {
+    for at in sleepers + shells_in(Nest(1)).map(shell => shell.center) {
       place = box_around(at, 0.001, zoom, window_of(tab))
       color = tab.color_at(css("canvas"), place.x, place.y)
       expect color.r > max(color.b, 120)
@@ -42,7 +43,7 @@ test "on a phone held sideways, the nine sleepers and the three eggs are in sigh
 // A circle around each egg, and around each joint of each dinosaur, lying down and gazing up, and
 // facing each way, at home and at both ends of its range.
 fn whereabouts() -> List<(Vec2, F32)> {
-  var circles = Nest(1).shells().map(shell => (shell.center, F32(0.03)))
+  var circles = shells_in(Nest(1)).map(shell => (shell.center, F32(0.03)))
   for resting in sleeping_herd() {
     for k in 0..12 {
       (awake, facing) = (F32(k % 2), F32(k / 2 % 2 * 2 - 1))

@@ -1,14 +1,11 @@
 // Three eggs, which take turns to wish for a sky, and hatch once it has warmed them.
-import shading { Quad, Rgba, Vec2, noise, rgb, sin, smoothstep, vec2 }
 import ./herd { Dinosaur, Species }
-import ./hills { Row }
-import ./pace { steps_per_second }
+import ./pace { step_seconds, steps_per_second }
 import ./sky { Sky }
-import ./stage { Stage }
 
-const egg_radius = 0.03
 pub const seconds_to_hatch = 12
 const steps_to_hatch = seconds_to_hatch * steps_per_second
+pub const hatching_seconds = 3.0
 
 // The nights are counted from 1.
 pub type Night = Int where it >= 1
@@ -28,8 +25,15 @@ table wish_of(round: Int, turn: Int) -> Sky {
   _ | _ => Sky { left: :green, right: :green }
 }
 
+// An egg that hatched `age` seconds ago, and is still being made much of.
+pub data Hatching { egg: Egg, age: F32 = 0 }
+
 // It's the first egg's turn, and `warmth` is that egg's, in steps.
-pub type Nest { pub readonly eggs: List<Egg>, pub readonly warmth: Int = 0 }
+pub type Nest {
+  pub readonly eggs: List<Egg>,
+  pub readonly warmth: Int = 0,
+  pub readonly hatching: Hatching? = none,
+}
   claim 0 <= @warmth < 720
   // No egg can be warmed by darkness alone.
   claim @eggs.all(egg => egg.wish.left != :dark or egg.wish.right != :dark)
@@ -66,35 +70,18 @@ pub fn Nest.bask(edit self, sky: Sky) -> Dinosaur? {
   claim (result is not none) == (@eggs.size < old @eggs.size)
   claim if result is some(hatchling) { hatchling.species == (old @eggs)[0].species }
 
+  if edit @hatching is some(hatching) { hatching.age += step_seconds }
+  if @hatching is some(hatching) and hatching.age >= hatching_seconds { @hatching = none }
+
   @warmth = if @wish() == sky { @warmth + 1 } else { max(@warmth - 1, 0) }
   if @warmth < steps_to_hatch { return none }
 
   @warmth = 0
   egg = @eggs.remove(0)
+  @hatching = Hatching { egg }
   hatchling = Dinosaur(egg.species, :coast, 0.1, egg.along * 2.8, 2)
   Dinosaur { ..hatchling, along: egg.along, awake_for: 5 }
 }
 
-// An egg as its shader sees it. It glows and rocks as its `ripeness` nears 1.
-pub data Shell { center: Vec2, ripeness: F32 }
-
-pub fn Nest.shells(self) -> List<Shell> {
-  List.filled_by(@eggs.size, turn => Shell {
-    center: Row.coast.point(@eggs[turn].along) + vec2(0, Row.coast.footing - egg_radius),
-    ripeness: if turn == 0 { F32(@warmth) / steps_to_hatch } else { 0 },
-  })
-}
-
-pub fn Shell.quad(self) -> Quad { Quad.square(@center, egg_radius * 2) }
-
-pub fn Shell.color_at(self, at: Vec2, stage: Stage) -> Rgba {
-  own = (at - @center) / egg_radius
-  rocking = 0.14 * sin(stage.time * 9) * smoothstep(0.7, 1, @ripeness) * (1 - own.y)
-  upright = vec2((own.x + rocking) / (0.76 + 0.12 * own.y), own.y)
-  cover = stage.coverage((upright.length() - 1) * egg_radius)
-
-  speckles = 1 - 0.5 * smoothstep(0.65, 0.75, noise(upright * 4 + @center.x * 90))
-  shell = stage.light_on(at) * (1 - own.y) * 0.6 + rgb(1, 0.6, 0.2) * (0.3 + @ripeness.powi(2))
-  hollow = 0.7 * smoothstep(1, 0.5, ((own - vec2(0, 0.85)) / vec2(1.9, 0.6)).length())
-  rgb(0.01, 0.008, 0.02).mix(shell * speckles, cover).with_alpha(max(cover, hollow))
-}
+// How near the egg is to hatching, from 0 to 1.
+pub fn Nest.ripeness(self) -> F32 { F32(@warmth) / steps_to_hatch }

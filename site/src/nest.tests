@@ -50,5 +50,5 @@ test "an empty nest stays cold under any sky" (left: Look, right: Look) {
   var nest = Nest(1)
   while nest.wish() is some(wish) { _ = nest.bask(wish) }
   expect bask_for(edit nest, Sky { left, right }, 13 * 60) == []
-  expect nest.warmth == 0 and nest.shells().is_empty()
+  expect nest.warmth == 0 and nest.eggs.is_empty() and nest.hatching is none
 }

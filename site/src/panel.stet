@@ -88,6 +88,9 @@ pub view Panel() {
   if session.world.belt.light == Tally {} {
     <p class="invitation">"Drag the field to light the sky."</p>
   }
+  <div role="status">
+    if session.world.nest.hatching is not none { <p class="hatched">"An egg has hatched!"</p> }
+  </div>
   <footer>
     <Ledger/>
     // Each night has new buttons, so that lifting the space bar can't click one of the old.

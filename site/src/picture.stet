@@ -9,6 +9,7 @@ import ./glow { Light }
 import ./hills { Row }
 import ./lens { Lens }
 import ./planet
+import ./shells
 import ./space
 import ./speck { line_count }
 import ./stage { Stage }
@@ -89,12 +90,7 @@ fn draw_land(edit pass: RenderPass, world: World, sky: Texture, stage: Stage) {
     figures.draw(edit pass, world.herd.filter(dinosaur => dinosaur.row == row), stage)
   }
 
-  pass.draw_quads(
-    gpu.Buffer.of(world.nest.shells()),
-    :alpha,
-    shell => shell.quad(),
-    (pixel, shell) => shell.color_at(pixel.position_2d(), stage),
-  )
+  shells.draw(edit pass, world.nest, stage)
 }
 
 fn show(take frame: Frame, scene: Texture, stage: Stage) {
