@@ -6,12 +6,12 @@ import ./lens { forest_zoom }
 import ./nest { Nest }
 import ./shells { shells_in }
 import ./skeleton { Skeleton }
-import ./viewer { look, on_screen, open_page, pass_time, units, window_of }
+import ./viewer { look, on_screen, open_page, pass_time, play_spell, units, window_of }
 
 with test_tabs
 
 fn words_and_buttons(tab: BrowserTab) -> List<BoundingBox> {
-  tab.bounding_boxes(css("header, .wish-card, .invitation, .ledger, .controls button"))
+  tab.bounding_boxes(css("header, .wish-card, .invitation, .hatched, .ledger, .controls button"))
 }
 
 fn box_around(center: Vec2, radius: F32, zoom: F32, window: Vec2) -> BoundingBox {
@@ -40,11 +40,20 @@ test "on a phone held sideways, the nine sleepers and the three eggs are in sigh
   }
 }
 
-// A circle around each egg, and around each joint of each dinosaur, lying down and gazing up, and
-// facing each way, at home and at both ends of its range.
+fn hatchlings() -> List<Dinosaur> {
+  var nest = Nest(1), hatched = List<Dinosaur>()
+  while nest.wish() is some(wish) {
+    if nest.bask(wish) is some(hatchling) { hatched.push(hatchling) }
+  }
+
+  hatched
+}
+
+// A circle around each egg at its largest, and around each joint of each dinosaur and hatchling,
+// lying down and gazing up, and facing each way, at home and at both ends of its range.
 fn whereabouts() -> List<(Vec2, F32)> {
-  var circles = shells_in(Nest(1)).map(shell => (shell.center, F32(0.03)))
-  for resting in sleeping_herd() {
+  var circles = shells_in(Nest(1)).map(shell => (shell.center, F32(0.07)))
+  for resting in sleeping_herd() + hatchlings() {
     for k in 0..12 {
       (awake, facing) = (F32(k % 2), F32(k / 2 % 2 * 2 - 1))
       along = resting.home + herd.range * F32(k / 4 - 1)
@@ -72,9 +81,10 @@ fn expect_clear_of_the_forest(boxes: [BoundingBox], window: Vec2) {
   }
 }
 
-// Phones and tablets held each way, and a laptop.
+// Phones and tablets held each way, and laptops.
 const windows = [
   (780, 360), (667, 375), (640, 360), (932, 430), (1024, 768), (360, 740), (768, 1024), (1366, 768),
+  (1200, 750), (390, 780),
 ]
 
 fn expect_tidy_in_every_window(tab: BrowserTab) {
@@ -83,10 +93,26 @@ fn expect_tidy_in_every_window(tab: BrowserTab) {
     boxes = words_and_buttons(tab)
     expect_clear_of_the_forest(boxes, window_of(tab))
     for k, box in boxes { expect boxes[..k].filter(other => other.overlaps(box)) == [] }
-    expect not tab.overflows_horizontally(css(".ledger, .controls button"))
+    expect not tab.overflows_horizontally(
+      css(".ledger, .controls button, .wish-card, .wish-card p")
+    )
+    expect_tidy_card(tab)
 
     figures = tab.bounding_boxes(css(".ledger li"))
     expect figures.size == 4 and figures.all(figure => figure.height >= 16.0)
+  }
+
+  // A small window is quicker to run.
+  tab.resize(640, 400)
+}
+
+fn expect_tidy_card(tab: BrowserTab) {
+  card = tab.bounding_box(css(".wish-card"))
+  parts = tab.bounding_boxes(css(".wish-card :is(h2, p, button), .wish svg, .warmth span"))
+  for k, part in parts {
+    expect part.height >= 14.5 and parts[..k].filter(other => other.overlaps(part)) == []
+    expect card.x <= part.x and part.x + part.width <= card.x + card.width
+    expect card.y <= part.y and part.y + part.height <= card.y + card.height
   }
 }
 
@@ -94,15 +120,35 @@ test "no words or buttons cover a dinosaur, an egg or each other, even with coun
   set_time_limit(20m)
   tab = open_page()
   expect_tidy_in_every_window(tab)
-
-  // A small window is quicker to run.
-  tab.resize(640, 400)
   while min(units(tab, "red"), units(tab, "green")) < 10_000 {
     tab.press("s")
     pass_time(tab, 2s)
   }
 
   expect_tidy_in_every_window(tab)
+}
+
+const nights: List<List<List<Text>>> = [
+  [["s"], ["w"], ["left"]],
+  [["right"], ["w"], ["left", "w"]],
+  [["right", "w"], ["left"], ["s"]],
+]
+
+test "nothing is covered by any wish, hatching or dawn in three nights, and then they come round" {
+  set_time_limit(30m)
+  tab = open_page()
+  for spells in nights {
+    expect_tidy_in_every_window(tab)
+    for keys in spells {
+      play_spell(tab, keys.map(key => key[..]), is_hurried: true)
+      expect tab.is_visible("An egg has hatched!")
+      expect_tidy_in_every_window(tab)
+    }
+
+    tab.click("Another night")
+  }
+
+  expect tab.texts(css(".wish-card h2, .wish b")) == ["Night 4 Egg 1 of 3", "green on both sides"]
 }
 
 test "on a phone held sideways, no tooltip covers the forest, a button or any words" {
