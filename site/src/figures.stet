@@ -108,7 +108,7 @@ fn Figure.with_eye(self, hide: Rgb, own: Vec2, stage: Stage) -> Rgb {
 
 // Outside the hide, there's a shadow on the snow, and the Zs that rise from a sleeper.
 fn Figure.surroundings(self, own: Vec2, stage: Stage) -> Rgba {
-  if own.y < 0.12 {
+  if own.y < 0.12 and abs(own.x) < 0.75 {
     return rgb(0, 0.004, 0.02)
       .with_alpha(0.5 * smoothstep(1, 0.4, (own / vec2(0.35 + 0.4 * abs(@facing), 0.1)).length()))
   }

@@ -37,3 +37,17 @@ test "every kind of dinosaur keeps its bulk all through a turn, however far it h
     expect bulk(Dinosaur { ..side_on, facing: F32(thirds) / 3 }) >= full * 9 / 10 >= 14
   }
 }
+
+test "a sleeping long neck has a round back, a neck with no knuckles, and a pose of its own" {
+  sleepers = sleeping_herd().filter(dinosaur => dinosaur.species == :long_neck)
+  skeletons = sleepers.map(sleeper => Skeleton.of(sleeper, 0))
+  for k, skeleton in skeletons {
+    expect bulk(sleepers[k]) >= 22
+
+    // Its neck comes after its body, its back and the four bones of its tail.
+    neck = skeleton.bones[6..14].map(bone => (bone.to - bone.from).normalize_or_zero())
+    for joint in 1..neck.size { expect neck[joint].dot(neck[joint - 1]) > 0.7 }
+  }
+
+  expect skeletons[0].eye.y < 0.1 and skeletons[1].eye.y > 0.5
+}

@@ -52,6 +52,7 @@ pub fn Skeleton.of(dinosaur: Dinosaur, time: F32) -> Skeleton {
   shoulders = hips + direction(rearing) * 0.34
 
   var skeleton = Skeleton { bones: [Bone(hips, shoulders, girth, girth * 0.88)] }
+  if dinosaur.species == :long_neck { skeleton.add_back(hips.mix(shoulders, 0.5), girth, dinosaur) }
   skeleton.add_tail(hips, build, dinosaur, clock)
   skeleton.add_neck(shoulders, build, dinosaur, clock)
   for side in 0..2 {
@@ -72,6 +73,18 @@ pub fn Skeleton.of(dinosaur: Dinosaur, time: F32) -> Skeleton {
   skeleton
 }
 
+// How far a long neck has settled for sleep.
+fn settled(dinosaur: Dinosaur) -> F32 {
+  if dinosaur.species == :long_neck { 1 - dinosaur.standing } else { 0 }
+}
+
+// A sleeper's back rounds into a dome.
+fn Skeleton.add_back(edit self, middle: Vec2, girth: F32, dinosaur: Dinosaur) {
+  (center, radius) =
+    (middle + vec2(0, 0.04 * settled(dinosaur)), girth * (0.8 + 0.4 * settled(dinosaur)))
+  @bones.push(Bone(center - vec2(0.06, 0), center + vec2(0.04, 0), radius, radius))
+}
+
 // As the animal turns through facing the viewer, its bones look shorter, but no thinner.
 fn Skeleton.turn(edit self, facing: F32, build: Build) {
   (side_on, face_on) = (sin(facing * pi / 2), cos(facing * pi / 2))
@@ -84,18 +97,22 @@ fn Skeleton.turn(edit self, facing: F32, build: Build) {
   @eye_spread = 0.55 * build.skull * face_on
 }
 
-// Adds four bones that curve from one angle to another, and returns where they end.
+// Adds `count` bones that curve from one angle to another, turning aside by `swerve` on the way,
+// and returns where they end.
 fn Skeleton.add_curve(
   edit self,
   root: Vec2,
   length: F32,
   angles: (F32, F32),
   radii: (F32, F32),
+  count: Int = 4,
+  swerve: F32 = 0,
 ) -> Vec2 {
   var at = root, radius = radii.0
-  for k in 1..=4 {
-    share = F32(k) / 4
-    next = at + direction(mix(angles.0, angles.1, share)) * (length / 4)
+  for k in 1..=count {
+    share = F32(k) / F32(count)
+    next = at
+      + direction(mix(angles.0, angles.1, share) + swerve * sin(share * pi)) * (length / F32(count))
     next_radius = mix(radii.1, radii.0, (1 - share).pow(1.5))
     @bones.push(Bone(at, next, radius, next_radius))
     (at, radius) = (next, next_radius)
@@ -107,23 +124,54 @@ fn Skeleton.add_curve(
 fn Skeleton.add_tail(edit self, hips: Vec2, build: Build, dinosaur: Dinosaur, clock: F32) {
   wag = sin(clock * 1.7) * (0.15 + 0.25 * dinosaur.gazing)
   tip = mix(0.1, wag - 0.15, dinosaur.standing)
-  _ = @add_curve(hips, build.tail, (pi + 0.45, pi + tip), (build.girth * 0.85, 0.012))
+  angles = (pi + 0.45 + 0.3 * settled(dinosaur), pi + tip - 0.5 * settled(dinosaur))
+  _ = @add_curve(
+    hips,
+    build.tail * (1 - 0.2 * settled(dinosaur)),
+    angles,
+    (build.girth * 0.85, 0.012),
+  )
+}
+
+// How a sleeper holds its neck: the angles at its two ends, how it swerves between them, how much
+// of its length is seen, and the angle of its head.
+data Repose { root: F32, tip: F32, swerve: F32 = 0, length: F32 = 1, nod: F32 = -0.1 }
+
+// A short neck arches down to the snow. The long neck on the left lays its head out on the hill,
+// and the other nods off like a swan, so that the two don't mirror each other like a pair of hands.
+fn repose_of(dinosaur: Dinosaur, build: Build) -> Repose {
+  if dinosaur.species != :long_neck {
+    arch = build.neck * build.neck
+    return Repose { root: 1.9 * arch - 0.2, tip: -1.5 * arch - 0.1 }
+  }
+
+  if dinosaur.home < 0 {
+    Repose { root: 0.1, tip: 0.05, swerve: -0.85, length: 0.75, nod: -0.25 }
+  } else {
+    Repose { root: 0, tip: -0.6, swerve: 1.85, length: 0.85, nod: -1.1 }
+  }
 }
 
 fn Skeleton.add_neck(edit self, shoulders: Vec2, build: Build, dinosaur: Dinosaur, clock: F32) {
+  (repose, standing) = (repose_of(dinosaur, build), dinosaur.standing)
   lift = build.neck_lift + 0.3 * dinosaur.gazing + 0.06 * sin(clock * 0.8)
 
-  // A sleeper's neck arches down to the snow, and the longer it is, the higher it arches.
-  arch = build.neck * build.neck
-  angles = (
-    mix(1.9 * arch - 0.2, lift - 0.5, dinosaur.standing),
-    mix(-1.5 * arch - 0.1, lift + 0.3, dinosaur.standing),
+  // With only four bones, a long neck's joints would show like knuckles.
+  head = @add_curve(
+    shoulders,
+    build.neck * mix(repose.length, 1, standing),
+    (mix(repose.root, lift - 0.5, standing), mix(repose.tip, lift + 0.3, standing)),
+    (build.girth * (0.72 - 0.15 * settled(dinosaur)), build.skull * 0.72),
+    count: if dinosaur.species == :long_neck { 8 } else { 4 },
+    swerve: repose.swerve * (1 - standing),
   )
-  head = @add_curve(shoulders, build.neck, angles, (build.girth * 0.72, build.skull * 0.72))
-  nod = mix(-0.1, 0.85 * dinosaur.gazing - 0.15 + 0.08 * sin(clock * 1.1), dinosaur.standing)
+  nod = mix(repose.nod, 0.85 * dinosaur.gazing - 0.15 + 0.08 * sin(clock * 1.1), standing)
+  skull = build.skull * (1 + 0.4 * settled(dinosaur))
   forward = direction(nod)
-  @eye = head + (vec2(0.4, 0.25) * build.skull).rotate(forward)
-  @bones.push(Bone(head, head + forward * build.snout, build.skull, build.skull * 0.55))
+  @eye = head + (vec2(0.4, 0.25) * skull).rotate(forward)
+  @bones.push(
+    Bone(head, head + forward * build.snout, skull, skull * (0.55 + 0.15 * settled(dinosaur)))
+  )
   for bone in headgear(dinosaur) {
     @bones.push(Bone {
       ..bone,
@@ -150,12 +198,12 @@ fn headgear(dinosaur: Dinosaur) -> List<Bone> {
   }
 }
 
-// The knee folds forward as the body sinks toward the foot.
+// The knee folds forward as the body sinks toward the foot. A long neck lays its shins on the snow.
 fn Skeleton.add_leg(edit self, top: Vec2, hop: F32, phase: F32, build: Build, dinosaur: Dinosaur) {
   swing = vec2(0.14 * sin(phase), 0.06 * max(cos(phase), 0)) * dinosaur.walking
-  foot = vec2(top.x * 1.15, 0.04 + hop) + swing
+  foot = vec2(top.x * 1.15, 0.04 + hop) + swing + vec2(0.2, -0.08) * settled(dinosaur)
   bend = (if build.is_biped { 0.11 } else { 0.025 }) + 0.12 * (1 - dinosaur.standing)
-  knee = top.mix(foot, 0.5) + vec2(bend, 0)
+  knee = top.mix(foot, 0.5) + vec2(bend, 0) - vec2(0.2, 0.07) * settled(dinosaur)
   shin = build.girth * (if build.is_biped { 0.2 } else { 0.23 })
   @bones.push(Bone(top, knee, build.girth * 0.55, shin * 1.25))
   @bones.push(Bone(knee, foot, shin * 1.25, shin))
