@@ -10,6 +10,7 @@ import ./lens { forest_zoom }
 import ./lines
 import ./nest { Nest }
 import ./shells { shells_in }
+import ./speck { Speck }
 import ./trees
 import ./viewer {
   Seen, drag, hurry_to_dawn, look, open_in_a_gust, open_page, pass_time, play_spell, point_at,
@@ -395,6 +396,10 @@ test "the sunrise spreads down the forest in ten seconds, and an aurora still sh
   for shell in shells_in(Nest(2)) { expect seen_at(tab, shell.center).red > 140 }
 }
 
+fn place_of(speck: Speck, ahead: F32) -> globe.Polar {
+  lines.place(speck.route.line, lines.progress(speck) + ahead)
+}
+
 test "tipped specks circle their lines, the slow ones in amber and the fast ones in blue" {
   set_time_limit(10m)
   tab = open_in_a_gust()
@@ -403,10 +408,16 @@ test "tipped specks circle their lines, the slow ones in amber and the fast ones
   for is_slow in [true, false] {
     tipped =
       world.belt.specks.filter(speck => speck.is_slow() == is_slow and not speck.is_trapped())
-    places = tipped.map(speck => lines.place(speck.route.line, lines.progress(speck)))
-    center =
-      world.field.bend(places.max_by(place => place.clearance()) else panic("none is tipped"))
-    ring = List.filled_by(16, k => seen_at(tab, center + direction(F32(k) / 16 * tau) * 0.042))
+    highest = tipped.max_by(speck => place_of(speck, 0).clearance()) else panic("none is tipped")
+    center = world.field.bend(place_of(highest, 0))
+    heading = (world.field.bend(place_of(highest, 0.001)) - center).normalize_or_zero()
+
+    // A coil is seen nearly from the side.
+    ring = List.filled_by(16, k => {
+      offset = direction(F32(k) / 16 * tau) * vec2(0.026, 0.042)
+      seen_at(tab, center + offset.rotate(heading))
+    })
+
     head = ring.max_by(seen => seen.red + seen.blue) else panic("the ring is empty")
     expect max(head.red, head.blue) > 180 and (head.red > head.blue) == is_slow
   }

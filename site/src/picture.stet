@@ -39,13 +39,14 @@ pub fn draw(world: World, lens: Lens, canvas: HTMLCanvasElement) {
   southern_glow = aurora.smooth(edit frame, cells, :south)
   lake_sky = draw_lake_sky(edit frame, northern_glow, stage)
   knots = threads.trace_lines(world.field)
-  trails = gpu.Buffer.of(world.belt.specks.map(Trail.of))
+  heads = gpu.Buffer.of(world.belt.specks.map(Trail.of))
+  trails = gpu.Buffer.of(world.belt.specks.filter(threads.leaves_a_trail).map(Trail.of))
   scene = frame.render_to_texture(width, height, transparent, (edit pass) => {
     draw_sky(edit pass, northern_glow, stage)
     aurora.draw_curtains(edit pass, southern_glow, :south, stage)
     threads.draw_lines(edit pass, knots, stage)
     threads.draw_trails(edit pass, trails, knots, stage)
-    threads.draw_heads(edit pass, trails, knots, stage)
+    threads.draw_heads(edit pass, heads, knots, stage)
     aurora.draw_sparks(edit pass, world.glow.sparks, stage)
     draw_land(edit pass, world, lake_sky, stage)
   })

@@ -1,9 +1,10 @@
 // Draws the field lines, and the specks that spiral along them.
 import gpu
 import graphics { Grid, RenderPass }
-import math { pi }
-import shading { Quad, Rgb, Vec2, Vec4, abs, cos, random, rgb, saturate, sin, smoothstep, vec2 }
-import ./air { km }
+import math { tau }
+import shading {
+  Quad, Rgb, Vec2, Vec4, abs, clamp, cos, mix, random, rgb, saturate, sin, smoothstep, vec2,
+}
 import ./field { Field }
 import ./globe { Polar }
 import ./lines
@@ -13,17 +14,26 @@ import ./stage { Stage }
 
 const knots_per_line = 256
 const ribbon_width: F32 = 0.006
-const trail_joints = 28
-const trail_length = 170.0 * F64(km)
-const coil_length = 64 * km
+const coil_count = 7
+const trail_joints = 12 * coil_count + 1
+const coil_radius = 0.042
+
+// How far apart a trail's coils lie, when its speck is at its fastest.
+const widest_pitch = 0.085
 
 const line_color = rgb(0.014, 0.026, 0.075)
 const stressed_color = rgb(0.3, 0.2, 0.75)
 const fast_color = rgb(0.2, 0.6, 1)
 const slow_color = rgb(1, 0.45, 0.16)
 
-// A point on a line, the direction in which the line runs there, and how disturbed it is.
-pub data Knot { at: Vec2 = Vec2.zero(), heading: Vec2 = Vec2.zero(), stress: F32 = 0 }
+// A point on a line, the direction in which the line runs there, and how disturbed it is. `scale`
+// is how long the line would be drawn, if all of it were as stretched as it is here.
+pub data Knot {
+  at: Vec2 = Vec2.zero(),
+  heading: Vec2 = Vec2.zero(),
+  stress: F32 = 0,
+  scale: F32 = 0,
+}
 
 // A row of knots for each line. They're worked out once a frame, and shared by all of its specks.
 pub fn trace_lines(field: Field) -> Grid<Knot> {
@@ -33,7 +43,12 @@ pub fn trace_lines(field: Field) -> Grid<Knot> {
     rest = lines.place(row, along)
     (at, ahead) = (field.bend(rest), field.bend(lines.place(row, along + 0.001)))
     stress = 0.5 * field.strain(rest.point()) + field.shaking(rest.point())
-    knot = Knot { at, heading: (ahead - at).normalize_or_zero(), stress }
+    knot = Knot {
+      at,
+      heading: (ahead - at).normalize_or_zero(),
+      stress,
+      scale: (ahead - at).length() / 0.001,
+    }
   })
 
   knots
@@ -68,54 +83,58 @@ pub fn draw_lines(edit pass: RenderPass, knots: Grid<Knot>, stage: Stage) {
 // Lines fade as they enter the air, to leave it clear for the aurora.
 fn openness(at: Vec2) -> F32 { smoothstep(-0.55, 0.1, Polar.of(at).clearance()) }
 
-// What a shader needs to draw a speck and its recent path. Distances are in lengths of its line.
-// `climb` is its upward speed as a share of its top speed, so it runs from -1 to 1 in each bounce.
-pub data Trail {
-  row: F32,
-  along: F32,
-  speed: F32,
-  acceleration: F32,
-  climb: F32,
-  climb_rate: F32,
-  coils: F32,
-  phase: F32,
-  seconds: F32,
-  color: Rgb,
+// What a shader needs to draw a speck and its recent path. `pace` is its speed along its line as a
+// share of its top speed, and is negative on the way north. It turns back `turn` from each end of
+// the line.
+pub data Trail { row: F32, along: F32, turn: F32, pace: F32, phase: F32, color: Rgb }
+
+// Only these have their paths drawn, since so many together would be a tangle.
+pub fn leaves_a_trail(speck: Speck) -> Bool {
+  speck.seed % (if speck.is_trapped() { 12 } else { 3 }) == 0
 }
 
 pub fn Trail.of(speck: Speck) -> Trail {
-  length = 2.0 * F64(speck.route.summit)
-  upward = if speck.pole == :north { 1.0 / length } else { -1.0 / length }
-  upward_speed = if speck.is_falling { -pace.speed(speck) } else { pace.speed(speck) }
+  is_southbound = speck.is_falling == (speck.pole == :south)
+  share = F32(pace.speed(speck) / pace.top_speed(speck))
 
   // Most are faint, so that the eye can follow the few that aren't. A tipped one stands out.
-  brightness = if speck.is_trapped() { 0.04 + 0.7 * random(speck.seed).powi(8) } else { 0.6 }
+  brightness: F32 = if leaves_a_trail(speck) or not speck.is_trapped() {
+    0.6
+  } else {
+    0.05 + 0.12 * random(speck.seed).powi(3)
+  }
+
   Trail {
     row: (F32(speck.route.line) + 0.5) / line_count,
     along: lines.progress(speck),
-    speed: F32(upward_speed * upward),
-    acceleration: F32(pace.braking(speck) * upward),
-    climb: F32(upward_speed / pace.top_speed(speck)),
-    climb_rate: F32(pace.braking(speck) / pace.top_speed(speck)),
-    coils: F32(2 * (speck.route.summit - speck.route.turn) / coil_length),
+    turn: 0.5 * F32(speck.route.turn) / F32(speck.route.summit),
+    pace: if is_southbound { share } else { -share },
     phase: F32(speck.seed % 628) / 100,
-    seconds: F32(trail_length / pace.top_speed(speck)),
     color: (if speck.is_slow() { slow_color } else { fast_color }) * brightness,
   }
 }
 
-// Where the speck was this many seconds ago. Its spiral narrows as the field tightens.
-fn Trail.point(self, ago: F32, knots: Grid<Knot>, time: F32) -> Vec2 {
-  along = @along - @speed * ago + 0.5 * @acceleration * ago * ago
-  knot = knots.sample(vec2(along, @row), (a, b, t) => Knot {
+fn knot_at(knots: Grid<Knot>, along: F32, row: F32) -> Knot {
+  knots.sample(vec2(along, row), (a, b, t) => Knot {
     at: a.at.mix(b.at, t),
     heading: a.heading.mix(b.heading, t),
+    scale: mix(a.scale, b.scale, t),
   })
+}
 
-  climb = @climb - @climb_rate * ago
-  angle = @phase + 7 * (time - ago) + @coils * pi * climb * abs(climb)
-  radius = 0.042 * smoothstep(-0.6, 0.7, Polar.of(knot.at).clearance())
-  knot.at + (knot.heading.perpendicular() * sin(angle) + knot.heading * cos(angle)) * radius
+// How far round its line the trail is, from its head at `age` 0 to its end at 1.
+fn Trail.angle(self, age: F32, time: F32) -> F32 { @phase + 10 * time - tau * coil_count * age }
+
+// A trail is a coil round its line, seen nearly from the side. It narrows as the field tightens,
+// and closes up like a spring where the speck turns back.
+fn Trail.point(self, age: F32, knots: Grid<Knot>, time: F32) -> Vec2 {
+  length = coil_count * widest_pitch * @pace / max(abs(@pace), 0.001).sqrt()
+  along = @along - age * length / max(knot_at(knots, @along, @row).scale, 4)
+  knot = knot_at(knots, clamp(along, @turn, 1 - @turn), @row)
+  angle = @angle(age, time)
+  radius = coil_radius * smoothstep(-0.6, 0.5, Polar.of(knot.at).clearance())
+  knot.at
+    + (knot.heading.perpendicular() * sin(angle) + knot.heading * (0.62 * cos(angle))) * radius
 }
 
 pub fn draw_trails(
@@ -132,10 +151,13 @@ pub fn draw_trails(
     (number, index) => {
       trail = trails.items()[index]
       age = F32(number / 2) / (trail_joints - 1)
-      at = trail.point(age * trail.seconds, knots, stage.time)
-      behind = trail.point(age * trail.seconds + 0.005, knots, stage.time)
+      at = trail.point(age, knots, stage.time)
+      behind = trail.point(age + 0.004, knots, stage.time)
       knot = Knot { at, heading: (at - behind).normalize_or_zero() }
-      corner_of(number, knot, trail.color * (0.6 * (1 - age).powi(2)), stage)
+
+      // Each coil is bright where it passes in front of its line, and dim behind it.
+      nearness = 0.6 + 0.4 * cos(trail.angle(age, stage.time))
+      corner_of(number, knot, trail.color * (1.3 * nearness * saturate(1 - age).pow(1.3)), stage)
     },
     (_, corner, _) => corner.color.with_alpha(1 - abs(corner.side)),
   )
