@@ -63,6 +63,10 @@ pub fn Watch.step(edit self, flashes: [Flash]) {
 pub fn Watch.sky(self) -> Sky {
   claim result.left == look_on(@seen, 1) and result.right == look_on(@seen, 0)
 
+  // Neither half is lit without flashes in the north.
+  claim if result.left != :dark or result.right != :dark { northern(@seen) >= 100 }
+  claim if @seen.all(flashes => flashes.is_empty()) { result == Sky { left: :dark, right: :dark } }
+
   Sky { left: @left.look(), right: @right.look() }
 }
 
@@ -83,4 +87,8 @@ spec fn red_on(steps: [List<Flash>], parity: Int) -> Int {
       flash => flash.pole == :north and flash.line % 2 == parity and flash.color == :red
     )
   )
+}
+
+pub spec fn northern(steps: [List<Flash>]) -> Int {
+  steps.sum(flashes => flashes.count(flash => flash.pole == :north))
 }

@@ -188,7 +188,7 @@ pub fn World.step(edit self) {
 
   // No egg is warmed, or hatches, unless the north has had 100 flashes in the last five seconds.
   claim if @nest.warmth > old @nest.warmth or @nest.eggs.size < old @nest.eggs.size {
-    @watch.seen.sum(flashes => flashes.count(flash => flash.pole == :north)) >= 100
+    sky.northern(@watch.seen) >= 100
   }
 
   // A step is timed if it comes after the first flash, and not after the last hatching.
