@@ -195,6 +195,7 @@ dialog h2:focus { outline: none; }
   main > header { width: 11.75rem; padding: 0.75rem 0 0 0.75rem; }
   .invitation, .hatched { inset: 0.75rem 12.25rem auto; padding-inline: 0; }
   .wish-card { inset: 0.5rem 0.5rem auto auto; gap: 0.3em; padding: 0.5em 0.7em; font-size: 0.75rem; }
+  .wish svg { width: 3.6em; }
   .controls button:not(.icon) svg { display: none; }
   .tip { inset: 8rem auto auto 0.75rem !important; max-width: 10.5rem !important; }
 }

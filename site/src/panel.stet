@@ -174,9 +174,9 @@ view Explanation() {
         "glows red. Fast, blue ones dive on into the green, and the fastest reach a violet hem."
       </p>
       <p>
-        "Each egg wishes for a sky. The left half and the right are each judged by their flashes "
-        "in the last five seconds: dark if there were fewer than 100, red if more than half were "
-        "red, and otherwise green."
+        "Each egg wishes for a sky over the forest. The left half and the right are each judged by "
+        "their flashes in the last five seconds: dark if there were fewer than 100, red if more "
+        "than half were red, and otherwise green."
       </p>
       <p>
         "The egg warms while both halves match its wish, and cools while they don't. It hatches "
