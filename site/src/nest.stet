@@ -1,7 +1,8 @@
 // Three eggs, which take turns to wish for a sky, and hatch once it has warmed them.
+import ./field { Side }
 import ./herd { Dinosaur, Species }
 import ./pace { step_seconds, steps_per_second }
-import ./sky { Sky }
+import ./sky { Look, Sky }
 
 pub const seconds_to_hatch = 12
 const steps_to_hatch = seconds_to_hatch * steps_per_second
@@ -51,6 +52,47 @@ pub fn Nest.new(night: Night) -> Nest {
 
 // It's none once every egg has hatched.
 pub fn Nest.wish(self) -> Sky? { @eggs.first()?.wish }
+
+// What one half of a wish changes to. The two are never both dark, or an egg would hatch unlit.
+table look_after(look: Look, other_half: Look) -> Look {
+  :dark  | _     => :red
+  :red   | _     => :green
+  :green | :dark => :red
+  :green | _     => :dark
+}
+
+// A half has gone one place round dark, red, green, or two if that would leave both halves dark.
+spec fn has_moved_on(was: Look, now: Look, other_half: Look) -> Bool {
+  round = [Look.dark, :red, :green]
+  places = if was == :green and other_half == :dark { 2 } else { 1 }
+  any k in 0..3 { was == round[k] and now == round[(k + places) % 3] }
+}
+
+// This half of the first egg's wish has moved on, that egg is cold, and the later ones are as they
+// were. An empty nest hasn't changed.
+pub spec fn Nest.is_changed_from(self, was: Nest, side: Side) -> Bool {
+  if was.eggs.size == 0 { return identical(self, was) }
+  if @eggs.size != was.eggs.size { return false }
+  (before, now) = (was.eggs[0].wish, @eggs[0].wish)
+  is_moved = match side {
+    :left => has_moved_on(before.left, now.left, before.right) and now.right == before.right
+    :right => has_moved_on(before.right, now.right, before.left) and now.left == before.left
+  }
+
+  is_moved and @warmth == 0 and identical(@eggs[1..], was.eggs[1..])
+}
+
+pub fn Nest.change_wish(edit self, side: Side) {
+  claim @is_changed_from(old self, side)
+
+  wish = @wish() else return
+  @eggs[0].wish = match side {
+    :left => Sky { ..wish, left: look_after(wish.left, wish.right) }
+    :right => Sky { ..wish, right: look_after(wish.right, wish.left) }
+  }
+
+  @warmth = 0
+}
 
 // In a step, an egg warms under its wish and otherwise cools. At twelve seconds, which are 720
 // steps, it hatches, and the next begins cold.

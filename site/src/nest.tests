@@ -1,5 +1,3 @@
-import ./sky { Look }
-
 const darkness = Sky { left: :dark, right: :dark }
 
 // Returns the hatchlings.
@@ -51,4 +49,47 @@ test "an empty nest stays cold under any sky" (left: Look, right: Look) {
   while nest.wish() is some(wish) { _ = nest.bask(wish) }
   expect bask_for(edit nest, Sky { left, right }, 13 * 60) == []
   expect nest.warmth == 0 and nest.eggs.is_empty() and nest.hatching is none
+}
+
+// The first egg's wish after these presses, such as "LLR".
+fn wish_after(presses: Str) -> Text {
+  var nest = Nest(1)
+  for press in presses.bytes {
+    nest.change_wish(if press == 'L' { :left } else { :right })
+  }
+
+  wish = nest.wish() else panic("every egg has hatched")
+  "{wish.left.name}, {wish.right.name}"
+}
+
+test wish_after {
+  "L"    => "dark, green"
+  "LL"   => "red, green"
+  "LLL"  => "green, green"
+  "R"    => "green, dark"
+  "RR"   => "green, red"
+  "RRR"  => "green, green"
+  "LLR"  => "red, dark"
+  "LLRR" => "red, red"
+  // Beside a dark half, green goes straight on to red.
+  "LR"   => "dark, red"
+  "LRR"  => "dark, green"
+  "RL"   => "red, dark"
+  "RLL"  => "green, dark"
+}
+
+test "after any changes, darkness doesn't warm the egg, and its wish takes twelve seconds" (
+  first: Side,
+  others: List<Side>,
+) {
+  var nest = Nest(1)
+  expect bask_for(edit nest, Sky { left: :green, right: :green }, 12 * 60 - 1) == []
+  for side in [first] + others { nest.change_wish(side) }
+  expect nest.warmth == 0
+  expect bask_for(edit nest, darkness, 60) == [] and nest.warmth == 0
+
+  wish = nest.wish() else panic("every egg has hatched")
+  expect bask_for(edit nest, wish, 12 * 60 - 1) == []
+  expect bask_for(edit nest, wish, 1) == [:horned]
+  expect nest.eggs == Nest(1).eggs[1..]
 }

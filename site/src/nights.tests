@@ -209,3 +209,14 @@ test "a short drag that's simply held, as the hint says, leaves the other half d
   world.drag_to(drags[0].to)
   expect play(edit world, [], 20).size == 1
 }
+
+test "changing the wish in a storm makes the egg cold, and the light goes on just the same" {
+  var world = World.opening()
+  _ = play(edit world, [:s, :w], 5)
+  var changed = copy world
+  for side in [Side.left, :right, :right] { changed.change_wish(side) }
+  expect world.nest.warmth > 0 and changed.nest.warmth == 0
+
+  expect play(edit world, [:s], 5) == [] and play(edit changed, [:s], 5) == []
+  expect changed.belt == world.belt and changed.watch == world.watch
+}

@@ -168,6 +168,21 @@ pub fn World.shake(edit self) {
 
 pub fn World.toggle_wind(edit self) { @wind.toggle() }
 
+// Moves one half of the egg's wish on to its next look.
+pub fn World.change_wish(edit self, side: Side) {
+  claim @nest.is_changed_from(old @nest, side)
+
+  // The field, the sky, the night's clock and all the rest are left alone.
+  claim identical(self, World { ..old self, nest: @nest })
+  claim if old @is_untouched() { @is_untouched() }
+
+  // A press never hatches an egg, and never costs it its warmth without giving it another wish.
+  claim @nest.eggs.size == old @nest.eggs.size
+  claim if @nest.warmth != old @nest.warmth { @nest.wish() != old @nest.wish() }
+
+  @nest.change_wish(side)
+}
+
 pub fn World.step(edit self) {
   claim @is_held() == old @is_held()
 
