@@ -83,10 +83,13 @@ fn dawn_news(seconds: Int) -> Text {
   "Dawn came after {seconds / 60}:{(seconds % 60).zero_pad(2)}."
 }
 
-// A long drag takes the other side with it, so a sky that's half dark needs a short one.
+// A long drag takes the other side with it, so a sky that's half dark needs a short one. No keys
+// make red beside dark.
 table hint_for(left: Look, right: Look) -> Str {
   :green | :green => "Keep dragging each side in turn, or hold S."
   :red   | :red   => "Keep tapping each side in turn, or hold W."
+  :red   | :dark  => "Hold a finger still on the far left."
+  :dark  | :red   => "Hold a finger still on the far right."
   _      | :dark  => "Hold a short drag on the far left, or hold ←."
   :dark  | _      => "Hold a short drag on the far right, or hold →."
   :green | :red   => "Drag the left and tap the right in turn, or hold ← and W."

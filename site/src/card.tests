@@ -35,7 +35,7 @@ test "each half is shown by itself, and is ticked if it's as wished" {
   tab.press("right")
   pass_time(tab, 4s)
   expect tab.texts(css(".halves p")) == ["Left now dark", "Right now green"]
-  expect tab.texts(css(`.halves p:has([aria-label="as wished"])`)) == ["Right now green"]
+  expect halves_ticked(tab) == ["Right now green"]
   expect warmth_shown(tab) == "The egg is cold"
 }
 
@@ -50,6 +50,115 @@ test "each egg in turn has its own wish, picture and hint" {
   expect wish_shown(tab) == "green on the left and dark on the right"
   expect tab.has_text(css(".hint"), "hold ←")
   expect tab.bounding_box(css(".wish .look-green")).x < tab.bounding_box(css(".wish .look-dark")).x
+}
+
+fn halves_ticked(tab: BrowserTab) -> List<Text> {
+  tab.texts(css(`.halves p:has([aria-label="as wished"])`))
+}
+
+fn egg_shown(tab: BrowserTab) -> Text { tab.texts(css(".wish-card h2 small"))[0] }
+
+test "L takes the left half round, the card follows at once, and the sky stays dark" {
+  set_time_limit(10m)
+  tab = open_page()
+  for (left, words, hint) in [
+    ("dark", "dark on the left and green on the right", "far right, or hold →."),
+    ("red", "red on the left and green on the right", "or hold → and W."),
+    ("green", "green on both sides", "or hold S."),
+  ] {
+    tab.press("l")
+    expect wish_shown(tab) == words and tab.has_text(css(".hint"), hint)
+    expect tab.attribute(css(".wish g:first-child"), "class") == "look-{left}"
+    expect halves_shown(tab) == ["dark", "dark"]
+    expect halves_ticked(tab) == (if left == "dark" { ["Left now dark"] } else { [] })
+  }
+
+  pass_time(tab, 30s)
+  expect light_counted(tab) == [0, 0, 0] and tab.is_visible("Drag the field to light the sky.")
+}
+
+test "L and then R don't wish for darkness, so the egg stays cold under an empty sky" {
+  set_time_limit(10m)
+  tab = open_page()
+  for key in ["l", "r"] { tab.press(key) }
+  expect wish_shown(tab) == "dark on the left and red on the right"
+  expect tab.texts(css(".hint")) == ["Hold a finger still on the far right."]
+
+  pass_time(tab, 15s)
+  expect egg_shown(tab) == "Egg 1 of 3" and warmth_shown(tab) == "The egg is cold"
+}
+
+test "a changed wish hatches its egg, and the next egg has its usual one" {
+  set_time_limit(10m)
+  tab = open_page()
+  tab.press("l")
+  tab.key_down("right")
+  pass_time(tab, 12s)
+  expect egg_shown(tab) == "Egg 1 of 3"
+
+  pass_time(tab, 6s)
+  expect egg_shown(tab) == "Egg 2 of 3" and wish_shown(tab) == "red on both sides"
+}
+
+fn keep_squeezing(tab: BrowserTab, seconds: Int) {
+  for _ in 0..seconds {
+    tab.press("s")
+    pass_time(tab, 1s)
+  }
+}
+
+test "bringing the old wish back doesn't bring its warmth back" {
+  set_time_limit(10m)
+  tab = open_page()
+  keep_squeezing(tab, 10)
+  expect warmth_shown(tab) == "Warmth 8 of 12"
+
+  for _ in 0..3 { tab.press("l") }
+  expect wish_shown(tab) == "green on both sides" and warmth_shown(tab) == "The egg is cold"
+
+  keep_squeezing(tab, 11)
+  expect egg_shown(tab) == "Egg 1 of 3"
+  keep_squeezing(tab, 2)
+  expect egg_shown(tab) == "Egg 2 of 3"
+}
+
+test "a finger that's held still, far out, makes red beside dark, as the hint says" {
+  set_time_limit(10m)
+  (keys, words, side, x) = each(
+    (["l", "l", "r"], "red on the left and dark on the right", "left", 100.0),
+    (["r", "r", "l"], "dark on the left and red on the right", "right", 1100.0),
+  )
+  tab = open_page()
+  tab.resize(1200, 750)
+  for key in keys { tab.press(key) }
+  expect wish_shown(tab) == words
+  expect tab.texts(css(".hint")) == ["Hold a finger still on the far {side}."]
+
+  tab.finger_down(css("canvas"), x, 375.0)
+  pass_time(tab, 20s)
+  expect egg_shown(tab) == "Egg 2 of 3"
+}
+
+test "a held L counts once, L and R wait for the explanation, and a reload forgets the change" {
+  set_time_limit(10m)
+  tab = open_page()
+  tab.key_down("l")
+  for _ in 0..20 {
+    pass_time(tab, 100ms)
+    tab.key_repeat("l")
+    expect wish_shown(tab) == "dark on the left and green on the right"
+  }
+
+  tab.key_up("l")
+  tab.click("How it works")
+  for key in ["l", "r"] { tab.press(key) }
+  expect tab.is_visible("Change the left half of the wish")
+  tab.click("Close")
+  expect wish_shown(tab) == "dark on the left and green on the right"
+
+  tab.reload()
+  pass_time(tab, 100ms)
+  expect wish_shown(tab) == "green on both sides"
 }
 
 fn light_counted(tab: BrowserTab) -> List<Int> {

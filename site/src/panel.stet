@@ -18,6 +18,7 @@ type Action =
   | toggle_view
   | zoom_in
   | zoom_out
+  | change_wish(Side)
   | another_night
   | explain
 
@@ -30,6 +31,8 @@ const commands: List<Command<Action>> = [
   Command { id: :toggle_view, label: "Visit the forest, or leave it", keys: "f" },
   Command { id: :zoom_in, label: "Zoom in", keys: "i" },
   Command { id: :zoom_out, label: "Zoom out", keys: "o" },
+  Command { id: :change_wish(:left), label: "Change the left half of the wish", keys: "l" },
+  Command { id: :change_wish(:right), label: "Change the right half of the wish", keys: "r" },
   Command { id: :another_night, label: "Another night, once dawn has come", keys: "n" },
   Command { id: :explain, label: "How it works", keys: "?" },
 ]
@@ -42,8 +45,8 @@ var stale = List<Action>()
 
 pub fn hear_key(event: KeyEvent) {
   chosen = @listener.press(event, commands) else return
-  if event.repeat and chosen is :toggle_wind | :toggle_view | :another_night { return }
-  if event.repeat and @stale.has(chosen) { return }
+  counts_once = chosen is :toggle_wind | :toggle_view | :change_wish(_) | :another_night
+  if event.repeat and (counts_once or @stale.has(chosen)) { return }
   @stale.retain(id => id != chosen)
   match chosen {
     :squeeze => session.squeeze()
@@ -53,6 +56,7 @@ pub fn hear_key(event: KeyEvent) {
     :toggle_view => session.toggle_view()
     :zoom_in => session.zoom_by(zoom_step)
     :zoom_out => session.zoom_by(1.0 / zoom_step)
+    :change_wish(side) => if not @is_explaining { session.change_wish(side) }
     :another_night => if not @is_explaining { begin_another_night() }
     :explain => explain()
   }

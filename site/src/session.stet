@@ -30,6 +30,8 @@ pub fn shake() { @world.shake() }
 
 pub fn toggle_wind() { @world.toggle_wind() }
 
+pub fn change_wish(side: Side) { @world.change_wish(side) }
+
 pub fn begin_another_night() {
   @world.begin_another_night()
   @pointers = gestures.Pointers()
