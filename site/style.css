@@ -65,13 +65,42 @@ main > header, .ledger { border-radius: 2rem; background: #07081590; box-shadow:
 .look-red { --look: #ff8095; }
 .look-green { --look: #4df0a0; }
 
-.wish { display: flex; align-items: center; gap: 0.6em; }
-.wish svg { flex: none; width: 4.3em; height: auto; }
+.wish { display: contents; }
+.wish svg { width: 100%; height: auto; max-height: 2.75rem; }
 .wish b { color: #fff4d6; }
 .wish .air { fill: #070815; stroke: #8fa4e0; stroke-width: 0.6; }
 .wish .light { fill: none; stroke: var(--look); stroke-width: 2.4; stroke-linecap: round; }
 .wish .look-red .light { stroke: #ff4d6d; stroke-width: 4; }
 .wish .ground { fill: #8fa4e0; }
+
+/* A tap that falls between the buttons doesn't go through to the field. */
+.chooser {
+  display: grid;
+  grid-template-columns: auto minmax(2rem, 1fr) auto;
+  align-items: center;
+  gap: 0.25em;
+  pointer-events: auto;
+  touch-action: manipulation;
+}
+.chooser button {
+  display: block;
+  width: 3.7rem;
+  height: 2.75rem;
+  padding: 0;
+  border: 1px solid #ffd58a;
+  border-radius: 0.75rem;
+  color: #ffe2a8;
+  background: #3a2c18;
+  font-size: 0.8rem;
+  line-height: 1.2;
+}
+.chooser button:hover { background: #57411f; }
+.chooser small { display: block; color: inherit; }
+.chooser kbd { display: none; padding: 0 0.25em; color: inherit; background: none; border-color: #ffd58a80; }
+@media (orientation: landscape) and (min-width: 72rem) {
+  .chooser button { width: 4.7rem; }
+  .chooser kbd { display: inline; }
+}
 
 /* A half that's as wished has a tick and a solid edge, and any other a cross and a dashed one. */
 .halves { display: grid; grid-template-columns: 1fr 1fr; gap: 0.4em; }
@@ -88,7 +117,9 @@ main > header, .ledger { border-radius: 2rem; background: #07081590; box-shadow:
 .warmth progress::-webkit-progress-value { height: 100%; background: #ffb347; transition: none; }
 .warmth progress::-moz-progress-bar { background: #ffb347; }
 .hint { color: #b4c0e0; }
-.dawn { color: #ffe2a8; font: italic 1.35em/1.2 Georgia, serif; }
+
+/* The news lies where the wish's buttons do, so a double click on Another night can't hit one. */
+.dawn { display: flex; align-items: center; min-height: 2.75rem; color: #ffe2a8; font: italic 1.35em/1.2 Georgia, serif; }
 .again {
   min-height: 2.75rem;
   padding-inline: 0.6em;
@@ -159,10 +190,11 @@ dialog h2:focus { outline: none; }
 
 /* An upright window has a wide, low card, beside the title or else below it. */
 @media (orientation: portrait) {
-  .wish-card { grid-template-columns: 1fr 12.5em; gap: 0.4em 0.8em; width: 23rem; font-size: 0.78rem; }
+  .wish-card { grid-template-columns: 1fr 11.5em; gap: 0.4em 0.8em; width: 23rem; font-size: 0.78rem; }
   .wish-card h2 { justify-content: start; gap: 0.6em; }
   .warmth { grid-area: 1 / 2; }
-  .hint { grid-column: 1 / -1; }
+  .halves { grid-area: 2 / 2; align-items: center; }
+  .wish p, .hint { grid-column: 1 / -1; }
   .again { grid-area: 1 / 2 / 3; align-self: center; }
   .invitation, .hatched { top: max(9rem, 50% - 35vw); }
 }
@@ -189,13 +221,15 @@ dialog h2:focus { outline: none; }
 }
 
 /* A phone held sideways has the title, the invitation and the card along its top, and any tooltip
-   under the title. */
+   under the title. The buttons take only two rows, to leave room for the card. */
 @media (orientation: landscape) and (max-height: 32rem) {
-  main { --card-width: 11.5rem; }
+  main { --card-width: 12rem; }
   main > header { width: 11.75rem; padding: 0.75rem 0 0 0.75rem; }
   .invitation, .hatched { inset: 0.75rem 12.25rem auto; padding-inline: 0; }
   .wish-card { inset: 0.5rem 0.5rem auto auto; gap: 0.3em; padding: 0.5em 0.7em; font-size: 0.75rem; }
-  .wish svg { width: 3.6em; }
+  .controls { display: flex; justify-content: end; gap: 0.3rem; width: 10.5rem; }
+  .controls button:not(.icon) { flex: auto; padding-inline: 0.4rem; }
+  .controls button:not([aria-pressed], .icon) { min-width: 40%; }
   .controls button:not(.icon) svg { display: none; }
   .tip { inset: 8rem auto auto 0.75rem !important; max-width: 10.5rem !important; }
 }

@@ -27,10 +27,15 @@ view Wish(wish: Sky) {
     "Night {session.world.night}" <small>" Egg {4 - session.world.nest.eggs.size} of 3"</small>
   </h2>
   <div class="wish">
-    <svg viewBox="-26 -26 52 28" aria-hidden="true">
-      <HalfPicture side={:left} look={wish.left}/>
-      <HalfPicture side={:right} look={wish.right}/>
-    </svg>
+    // The buttons come before the words, so that they stay under the finger as the words change.
+    <div class="chooser">
+      <ChangeButton side={:left} shortcut="L"/>
+      <svg viewBox="-26 -26 52 28" aria-hidden="true">
+        <HalfPicture side={:left} look={wish.left}/>
+        <HalfPicture side={:right} look={wish.right}/>
+      </svg>
+      <ChangeButton side={:right} shortcut="R"/>
+    </div>
     <p role="status">"The egg wishes for " <b>{in_words(wish)}</b> "."</p>
   </div>
   <div class="halves">
@@ -42,6 +47,18 @@ view Wish(wish: Sky) {
     <progress value={@warmth} max={seconds_to_hatch * steps_per_second}></progress>
   </label>
   <p class="hint">{hint_for(wish.left, wish.right)}</p>
+}
+
+view ChangeButton(side: Side, shortcut: Str) {
+  <button
+    aria-keyshortcuts={shortcut}
+    on.click={session.change_wish(side)}
+    // Enter would otherwise click again each time that it repeats.
+    on.keydown={if event.repeat and event.key == "Enter" { event.prevent_default() }}
+  >
+    <span>"Change " <kbd aria-hidden="true">{shortcut}</kbd></span>
+    <small>"{side.name} wish"</small>
+  </button>
 }
 
 // Each look has a shape of its own: green is tall rays, red a high fringe, and dark a few stars.

@@ -58,20 +58,35 @@ fn halves_ticked(tab: BrowserTab) -> List<Text> {
 
 fn egg_shown(tab: BrowserTab) -> Text { tab.texts(css(".wish-card h2 small"))[0] }
 
-test "L takes the left half round, the card follows at once, and the sky stays dark" {
+const left_button = "Change left wish"
+const right_button = "Change right wish"
+
+type Means = key | mouse | finger
+
+test "L or its button takes the left half round, the card follows at once, and the sky stays dark" {
   set_time_limit(10m)
   tab = open_page()
-  for (left, words, hint) in [
-    ("dark", "dark on the left and green on the right", "far right, or hold →."),
-    ("red", "red on the left and green on the right", "or hold → and W."),
-    ("green", "green on both sides", "or hold S."),
-  ] {
-    tab.press("l")
-    expect wish_shown(tab) == words and tab.has_text(css(".hint"), hint)
-    expect tab.attribute(css(".wish g:first-child"), "class") == "look-{left}"
-    expect halves_shown(tab) == ["dark", "dark"]
-    expect halves_ticked(tab) == (if left == "dark" { ["Left now dark"] } else { [] })
+  for means in Means.all {
+    for (left, words, hint) in [
+      ("dark", "dark on the left and green on the right", "far right, or hold →."),
+      ("red", "red on the left and green on the right", "or hold → and W."),
+      ("green", "green on both sides", "or hold S."),
+    ] {
+      match means {
+        :key => tab.press("l")
+        :mouse => tab.click(left_button)
+        :finger => tab.tap(left_button)
+      }
+
+      expect wish_shown(tab) == words and tab.has_text(css(".hint"), hint)
+      expect tab.attribute(css(".wish g:first-child"), "class") == "look-{left}"
+      expect halves_shown(tab) == ["dark", "dark"]
+      expect halves_ticked(tab) == (if left == "dark" { ["Left now dark"] } else { [] })
+    }
   }
+
+  // This one misses both buttons.
+  tab.tap(css(".wish svg"))
 
   pass_time(tab, 30s)
   expect light_counted(tab) == [0, 0, 0] and tab.is_visible("Drag the field to light the sky.")
@@ -159,6 +174,40 @@ test "a held L counts once, L and R wait for the explanation, and a reload forge
   tab.reload()
   pass_time(tab, 100ms)
   expect wish_shown(tab) == "green on both sides"
+}
+
+test "Enter or the space bar counts once, if it's held down on a button" {
+  set_time_limit(10m)
+  tab = open_page()
+  tab.focus(right_button)
+  for (key, look) in [("enter", "dark"), ("space", "red")] {
+    tab.key_down(key)
+    for _ in 0..4 { tab.key_repeat(key) }
+    tab.key_up(key)
+    expect wish_shown(tab) == "green on the left and {look} on the right"
+  }
+}
+
+test "three wishes for green bring a quick dawn, and neither the day nor the next night changes" {
+  set_time_limit(20m)
+  tab = open_page()
+  for buttons in [[left_button, right_button], [right_button, right_button]] {
+    play_spell(tab, ["s"], is_hurried: true)
+    for button in buttons { tab.click(button) }
+    expect wish_shown(tab) == "green on both sides"
+  }
+
+  play_spell(tab, ["s"], is_hurried: true)
+  expect "Dawn came after 0:36." <= tab.texts(css(".dawn"))[0] <= "Dawn came after 0:41."
+  expect not tab.is_visible(left_button) and not tab.is_visible(right_button)
+
+  by_day = tab.texts(css(".wish-card, .ledger"))
+  for key in ["l", "r"] { tab.press(key) }
+  expect tab.texts(css(".wish-card, .ledger")) == by_day
+
+  // The button that had the focus has gone, and the keys must still be heard.
+  tab.press("n")
+  expect wish_shown(tab) == "dark on the left and green on the right"
 }
 
 fn light_counted(tab: BrowserTab) -> List<Int> {

@@ -6,7 +6,9 @@ import ./lens { forest_zoom }
 import ./nest { Nest }
 import ./shells { shells_in }
 import ./skeleton { Skeleton }
-import ./viewer { look, on_screen, open_page, pass_time, play_spell, units, window_of }
+import ./viewer {
+  hurry_to_dawn, look, on_screen, open_page, pass_time, play_spell, units, window_of,
+}
 
 with test_tabs
 
@@ -94,7 +96,7 @@ fn expect_tidy_in_every_window(tab: BrowserTab) {
     expect_clear_of_the_forest(boxes, window_of(tab))
     for k, box in boxes { expect boxes[..k].filter(other => other.overlaps(box)) == [] }
     expect not tab.overflows_horizontally(
-      css(".ledger, .controls button, .wish-card, .wish-card p")
+      css(".ledger, .controls button, .wish-card, .wish-card :is(p, button)")
     )
     expect_tidy_card(tab)
 
@@ -126,6 +128,45 @@ test "no words or buttons cover a dinosaur, an egg or each other, even with coun
   }
 
   expect_tidy_in_every_window(tab)
+}
+
+test "nothing is covered by any wish that the viewer can choose, and its buttons stay put" {
+  set_time_limit(20m)
+  tab = open_page()
+  buttons = boxes_in_every_window(tab, css(".wish button"))
+  expect buttons.all(pair => pair.size == 2 and pair.all(box => min(box.width, box.height) >= 44.0))
+
+  var wishes = Set<Text>()
+  for key in ["l", "r", "l", "r", "r", "l", "r", "r"] {
+    tab.press(key)
+    wishes.add(tab.texts(css(".wish b"))[0])
+    expect_tidy_in_every_window(tab)
+    expect boxes_in_every_window(tab, css(".wish button")) == buttons
+  }
+
+  expect wishes.size == 8
+}
+
+fn boxes_in_every_window(tab: BrowserTab, target: Str) -> List<List<BoundingBox>> {
+  var boxes = List<List<BoundingBox>>()
+  for (width, height) in windows {
+    tab.resize(width, height)
+    boxes.push(tab.bounding_boxes(target))
+  }
+
+  tab.resize(640, 400)
+  boxes
+}
+
+test "Another night is never where a wish's buttons are, so a double click changes no wish" {
+  set_time_limit(20m)
+  tab = open_page()
+  hurry_to_dawn(tab)
+  again = boxes_in_every_window(tab, css(".again"))
+  tab.click("Another night")
+  for k, buttons in boxes_in_every_window(tab, css(".wish button")) {
+    expect buttons.size == 2 and buttons.filter(box => box.overlaps(again[k][0])) == []
+  }
 }
 
 const nights: List<List<List<Text>>> = [

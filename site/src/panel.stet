@@ -187,6 +187,11 @@ view Explanation() {
         "with twelve seconds of warmth. Hatch all three to bring the dawn, and then try another "
         "night, which has other wishes."
       </p>
+      <p>
+        "If a wish is too hard, or you'd like another sky, change it with the two buttons on its "
+        "card, or with L and R. Each press moves that half on, round dark, red and green, and "
+        "leaves the egg cold. An egg needs some light, so it never wishes for dark on both sides."
+      </p>
       <shortcuts.Sheet commands={commands}/>
       <button class="primary" on.click={@is_explaining = false}>"Close"</button>
     </div>
