@@ -204,6 +204,12 @@ dialog h2:focus { outline: none; }
   .wish-card { inset: 4.25rem 0.5rem auto; width: auto; padding-block: 0.5em; }
   .invitation, .hatched { top: max(12.25rem, 50% - 35vw); }
 }
+@media (orientation: portrait) and (width < 22.5rem) {
+  .chooser { grid-column: 1 / -1; }
+  .halves { grid-area: 4 / 2; }
+  .hint { grid-column: 1; }
+  .invitation, .hatched { top: 15.25rem; }
+}
 
 @media (orientation: landscape) {
   .invitation, .hatched { max-width: calc(100vw - 2 * var(--card-width) - 2.5rem); }

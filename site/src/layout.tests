@@ -147,6 +147,17 @@ test "nothing is covered by any wish that the viewer can choose, and its buttons
   expect wishes.size == 8
 }
 
+test "the card holds its buttons and words in a window that's only 320 pixels wide" {
+  set_time_limit(10m)
+  tab = open_page()
+  tab.resize(320, 568)
+  for _ in 0..3 {
+    tab.press("l")
+    expect_tidy_card(tab)
+    expect not tab.bounding_box(css(".wish-card")).overlaps(tab.bounding_box(css(".invitation")))
+  }
+}
+
 fn boxes_in_every_window(tab: BrowserTab, target: Str) -> List<List<BoundingBox>> {
   var boxes = List<List<BoundingBox>>()
   for (width, height) in windows {
