@@ -50,12 +50,7 @@ view Wish(wish: Sky) {
 }
 
 view ChangeButton(side: Side, shortcut: Str) {
-  <button
-    aria-keyshortcuts={shortcut}
-    on.click={session.change_wish(side)}
-    // Enter would otherwise click again each time that it repeats.
-    on.keydown={if event.repeat and event.key == "Enter" { event.prevent_default() }}
-  >
+  <button aria-keyshortcuts={shortcut} on.click={session.change_wish(side)}>
     <span>"Change " <kbd aria-hidden="true">{shortcut}</kbd></span>
     <small>"{side.name} wish"</small>
   </button>
