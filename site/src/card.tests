@@ -1,4 +1,4 @@
-import test_tabs { BrowserTab, css }
+import test_tabs { BrowserTab, becomes_true, css }
 import ./viewer { open_page, pass_time, play_first_night, play_spell, units }
 
 with test_tabs
@@ -113,6 +113,39 @@ test "a changed wish hatches its egg, and the next egg has its usual one" {
 
   pass_time(tab, 6s)
   expect egg_shown(tab) == "Egg 2 of 3" and wish_shown(tab) == "red on both sides"
+}
+
+test "W and the left arrow hatch green beside red, whichever goes down first and so stops repeating" {
+  set_time_limit(10m)
+  (first, second) = each(("w", "left"), ("left", "w"))
+  tab = open_page()
+  for _ in 0..2 { tab.press("r") }
+  tab.key_down(first)
+  pass_time(tab, 100ms)
+  tab.key_down(second)
+  for _ in 0..30 {
+    tab.key_repeat(second)
+    pass_time(tab, 1s)
+  }
+
+  expect egg_shown(tab) == "Egg 2 of 3"
+}
+
+test "an S that's put down hatches two eggs, with L and R pressed in between, and then is lifted" {
+  set_time_limit(10m)
+  tab = open_page()
+  tab.key_down("s")
+  pass_time(tab, 12s)
+  expect egg_shown(tab) == "Egg 1 of 3"
+  expect becomes_true(6s, () => egg_shown(tab) == "Egg 2 of 3")
+
+  for key in ["l", "r"] { tab.press(key) }
+  expect wish_shown(tab) == "green on both sides"
+  expect becomes_true(20s, () => egg_shown(tab) == "Egg 3 of 3")
+
+  tab.key_up("s")
+  pass_time(tab, 30s)
+  expect halves_shown(tab) == ["dark", "dark"]
 }
 
 fn keep_squeezing(tab: BrowserTab, seconds: Int) {
