@@ -136,6 +136,43 @@ test "a held arrow lets go when the explanation opens, or when its lift may not 
   expect settles(tab)
 }
 
+test "a held key acts through every other key, and stops when it's lifted, even under Shift" {
+  set_time_limit(10m)
+  held = each("s", "w", "left", "right")
+  tab = open_page()
+  tab.key_down(held)
+  for key in [
+    "s", "w", "left", "right", "g", "g", "f", "i", "o", "l", "r", "n", "x", "tab", "alt",
+  ] {
+    if key != held { tab.press(key) }
+  }
+
+  if held is "s" | "w" { tab.press("meta") }
+  tab.key_down("shift")
+  expect not settles(tab)
+
+  tab.key_up(held)
+  expect settles(tab)
+}
+
+test "the explanation and leaving the window lift every held key, and repeats don't put one back" {
+  set_time_limit(10m)
+  held = ["s", "w", "left", "right"]
+  tab = open_page()
+  for key in held { tab.key_down(key) }
+  expect is_dragged(tab)
+
+  if each(false, true) {
+    for button in ["How it works", "Close"] { tab.click(button) }
+  } else {
+    tab.hide()
+    tab.show()
+  }
+
+  for key in held { tab.key_repeat(key) }
+  expect settles(tab)
+}
+
 test "a finger from the night before neither drags, nor pinches, nor lets go for another" {
   set_time_limit(20m)
   tab = open_page()
