@@ -44,7 +44,7 @@ task play {
 }
 
 view Page() {
-  <main class="dark" on.keydown={panel.hear_key(event)} on.keyup={panel.hear_key_lift(event)}>
+  <main class="dark" on.keydown={panel.hear_key(event)} on.keyup={session.hear_key_lift(event)}>
     <canvas
       role="img"
       aria-label="Dinosaurs in a snowy forest on a small planet. Specks spiral along its magnetic field, and light an aurora where they reach the air."

@@ -5,15 +5,13 @@ import ./field { Drag, Side }
 import ./nest { Night }
 import ./pace { steps_per_second }
 import ./sky { Look, Sky }
-import ./world { World }
-
-type Key = s | w | arrow(Side)
+import ./world { Key, World }
 
 fn press(edit world: World, key: Key) {
   match key {
     :s => world.squeeze()
     :w => world.shake()
-    :arrow(side) => world.hold_side(side)
+    :arrow(side) => world.hold_key(:arrow(side))
   }
 }
 
@@ -31,7 +29,7 @@ fn play(edit world: World, keys: [Key], seconds: Int, steps_apart: Int = 60) -> 
     if world.nest.eggs.size < eggs { hatchings.push(step / steps_per_second) }
   }
 
-  for side in Side.all { world.release_side(side) }
+  for side in Side.all { world.lift_key(:arrow(side)) }
   hatchings
 }
 
@@ -91,6 +89,21 @@ test "every wish is met in half a minute by keys alone, whether they're pressed 
   set_time_limit(5m)
   var world = World(1, night: Night(each(1, 2, 3)))
   expect play_night(edit world, steps_apart: each(60, 2)).size == 3
+}
+
+test "every wish is met in half a minute by keys that are put down once, and left there" {
+  set_time_limit(5m)
+  var world = World(1, night: Night(each(1, 2, 3)))
+  while world.nest.wish() is some(wish) {
+    keys = keys_for(wish.left, wish.right)
+    for key in keys { world.hold_key(key) }
+    for _ in 0..30 * steps_per_second {
+      if world.nest.wish() == wish { world.step() }
+    }
+
+    expect world.nest.wish() != wish
+    for key in keys { world.lift_key(key) }
+  }
 }
 
 test "the night is timed from its first flash to its last hatching, and rounded down" {

@@ -7,13 +7,12 @@ import ./belt { Tally }
 import ./card { Card }
 import ./field { Side }
 import ./session
+import ./world { Key }
 
 const zoom_step = 1.25
 
 type Action =
-  | squeeze
-  | push(Side)
-  | shake
+  | hold(Key)
   | toggle_wind
   | toggle_view
   | zoom_in
@@ -23,10 +22,10 @@ type Action =
   | explain
 
 const commands: List<Command<Action>> = [
-  Command { id: :squeeze, label: "Squeeze the field", keys: "s" },
-  Command { id: :push(:left), label: "Squeeze its left side", keys: "left" },
-  Command { id: :push(:right), label: "Squeeze its right side", keys: "right" },
-  Command { id: :shake, label: "Shake it with waves", keys: "w" },
+  Command { id: :hold(:s), label: "Squeeze the field", keys: "s" },
+  Command { id: :hold(:arrow(:left)), label: "Squeeze its left side", keys: "left" },
+  Command { id: :hold(:arrow(:right)), label: "Squeeze its right side", keys: "right" },
+  Command { id: :hold(:w), label: "Shake it with waves", keys: "w" },
   Command { id: :toggle_wind, label: "Stop or start the sun's gusts", keys: "g" },
   Command { id: :toggle_view, label: "Visit the forest, or leave it", keys: "f" },
   Command { id: :zoom_in, label: "Zoom in", keys: "i" },
@@ -45,13 +44,11 @@ var stale = List<Action>()
 
 pub fn hear_key(event: KeyEvent) {
   chosen = @listener.press(event, commands) else return
-  counts_once = chosen is :toggle_wind | :toggle_view | :change_wish(_) | :another_night
+  counts_once = chosen is :hold(_) | :toggle_wind | :toggle_view | :change_wish(_) | :another_night
   if event.repeat and (counts_once or @stale.has(chosen)) { return }
   @stale.retain(id => id != chosen)
   match chosen {
-    :squeeze => session.squeeze()
-    :push(side) => if not @is_explaining { session.hold_side(side) }
-    :shake => session.shake()
+    :hold(key) => if not @is_explaining { session.hold_key(key, event) }
     :toggle_wind => session.toggle_wind()
     :toggle_view => session.toggle_view()
     :zoom_in => session.zoom_by(zoom_step)
@@ -59,16 +56,6 @@ pub fn hear_key(event: KeyEvent) {
     :change_wish(side) => if not @is_explaining { session.change_wish(side) }
     :another_night => if not @is_explaining { begin_another_night() }
     :explain => explain()
-  }
-}
-
-pub fn hear_key_lift(event: KeyEvent) {
-  match event.key {
-    "ArrowLeft" => session.release_side(:left)
-    "ArrowRight" => session.release_side(:right)
-    // A Mac doesn't report a key that's lifted while Command is down.
-    "Meta" => session.release_sides()
-    else => return
   }
 }
 
@@ -80,7 +67,7 @@ fn begin_another_night() {
 
 fn explain() {
   @is_explaining = true
-  session.release_sides()
+  session.lift_keys()
 }
 
 pub view Panel() {

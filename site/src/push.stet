@@ -3,13 +3,13 @@
 
 const least_seconds = 2.0
 
-pub type Push { is_held: Bool = false, seconds_left: F32 = 0 }
+pub type Push { pub readonly is_held: Bool = false, seconds_left: F32 = 0 }
 
 pub fn Push.new() -> Push { Push {} }
 
 pub fn Push.is_on(self) -> Bool { @is_held or @seconds_left > 0 }
 
-// A key repeats while it's held, which doesn't start the two seconds again.
+// Holding one that's already held doesn't start the two seconds again.
 pub fn Push.hold(edit self) {
   if not @is_held { self = Push { is_held: true, seconds_left: least_seconds } }
 }

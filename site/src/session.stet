@@ -1,15 +1,19 @@
 // The page's state: the world, the camera, and what the viewer is doing to them.
+import browser
 import shading { Vec2, vec2 }
 import extra/gestures
 import ./field { Side }
 import ./lens { Lens }
 import ./pace { step_seconds }
-import ./world { World }
+import ./world { Key, World }
 
 // The world keeps nothing on the GPU, so it outlasts the loss of one.
 pub var world = World.opening()
 pub var lens = Lens()
 var pointers = gestures.Pointers()
+
+// What each key that's down stood for when it was pressed.
+var keys_down = Map<Text, Key>()
 
 pub fn step() {
   @world.step()
@@ -17,14 +21,6 @@ pub fn step() {
 }
 
 pub fn squeeze() { @world.squeeze() }
-
-pub fn hold_side(side: Side) { @world.hold_side(side) }
-
-pub fn release_side(side: Side) { @world.release_side(side) }
-
-pub fn release_sides() {
-  for side in Side.all { release_side(side) }
-}
 
 pub fn shake() { @world.shake() }
 
@@ -74,13 +70,37 @@ fn forget(event: PointerEvent) -> Bool {
   @pointers.count() < count
 }
 
+// Shift or Option can change a key's name while it's down, but not its place on the keyboard.
+fn place_of_key(event: KeyEvent) -> Text {
+  if event.code.is_empty() { event.key.lower_ascii() } else { event.code }
+}
+
+pub fn hold_key(key: Key, event: KeyEvent) {
+  @keys_down[place_of_key(event)] = key
+  @world.hold_key(key)
+}
+
+pub fn hear_key_lift(event: KeyEvent) {
+  if @keys_down.swap_remove(place_of_key(event)) is some(key) { @world.lift_key(key) }
+
+  // A Mac doesn't report a key that's lifted while Command is down.
+  if event.key == "Meta" {
+    for side in Side.all { @world.lift_key(:arrow(side)) }
+    if navigator.platform.starts_with("Mac") { lift_keys() }
+  }
+}
+
+pub fn lift_keys() {
+  for _, key in replace(edit @keys_down, Map()) { @world.lift_key(key) }
+}
+
 // A button or a key that's lifted in another window may never be reported.
 task let_go_on_leaving {
   loop {
     await Window.wait_for(["blur"])
     @pointers = gestures.Pointers()
     @world.cancel_press()
-    release_sides()
+    lift_keys()
   }
 }
 

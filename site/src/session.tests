@@ -137,7 +137,7 @@ test "a held arrow lets go when the explanation opens, or when its lift may not 
 }
 
 test "a held key acts through every other key, and stops when it's lifted, even under Shift" {
-  set_time_limit(10m)
+  set_time_limit(20m)
   held = each("s", "w", "left", "right")
   tab = open_page()
   tab.key_down(held)

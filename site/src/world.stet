@@ -19,7 +19,14 @@ import ./wind { Wind }
 const squeeze_seconds = 2.2
 const squeeze_pressure: F32 = 0.8
 
+// A W that's lifted sooner than this is a single press, and shakes the field once.
+const steps_to_hold_w = steps_per_second / 2
+
+// The keys that act on the field for as long as they're down.
+pub type Key = s | w | arrow(Side)
+
 // `lit_steps` are those from the night's first flash until dawn, and `day_steps` those since dawn.
+// `w_steps` are those since W went down, if it's down.
 pub type World {
   pub readonly night: Night,
   pub readonly belt: Belt,
@@ -31,6 +38,8 @@ pub type World {
   pub readonly wind: Wind = Wind(),
   hand: Hand = Hand(),
   pushes: [Push; 2] = [Push(); 2],
+  is_s_down: Bool = false,
+  w_steps: Int? = none,
   squeeze_left: F32 = 0,
   steps: Int = 0,
   lit_steps: Int = 0,
@@ -64,6 +73,8 @@ spec fn World.is_calm(self) -> Bool {
     and not @is_held()
     and @squeeze_left == 0
     and not @pushes.any(push => push.is_on())
+    and not @is_down(:s)
+    and not @is_down(:w)
 }
 
 // There has been no flash, none is on its way, and the three eggs are cold.
@@ -151,13 +162,45 @@ pub fn World.cancel_press(edit self) {
 // Squeezes the whole field for a moment.
 pub fn World.squeeze(edit self) { @squeeze_left = squeeze_seconds }
 
-// Squeezes one side of the field, for a moment or for as long as it's held.
-pub fn World.hold_side(edit self, side: Side) { @pushes[Int(side)].hold() }
+spec fn World.is_down(self, key: Key) -> Bool {
+  match key {
+    :s => @is_s_down
+    :w => @w_steps is not none
+    :arrow(side) => @pushes[Int(side)].is_held
+  }
+}
 
-pub fn World.release_side(edit self, side: Side) {
+// The key acts for a moment, or until it's lifted if that's later.
+pub fn World.hold_key(edit self, key: Key) {
+  claim every other: Key {
+    @is_down(other) == (other == key or (old self).is_down(other))
+  }
+
+  match key {
+    :s => {
+      @squeeze()
+      @is_s_down = true
+    }
+    :w => {
+      @shake()
+      @w_steps = 0
+    }
+    :arrow(side) => @pushes[Int(side)].hold()
+  }
+}
+
+pub fn World.lift_key(edit self, key: Key) {
+  claim every other: Key {
+    @is_down(other) == (other != key and (old self).is_down(other))
+  }
+
   claim if old @is_untouched() { @is_untouched() }
 
-  @pushes[Int(side)].lift()
+  match key {
+    :s => @is_s_down = false
+    :w => @w_steps = none
+    :arrow(side) => @pushes[Int(side)].lift()
+  }
 }
 
 // Sends a wave through each side of the field.
@@ -185,6 +228,7 @@ pub fn World.change_wish(edit self, side: Side) {
 
 pub fn World.step(edit self) {
   claim @is_held() == old @is_held()
+  claim every key: Key { @is_down(key) == (old self).is_down(key) }
 
   // A calm world stays calm, and tips nothing: its specks only fly, and any new ones are trapped.
   spec flown = (old @belt.specks).map(belt.flown).filter(speck => speck.energy > 0)
@@ -227,8 +271,14 @@ pub fn World.step(edit self) {
 fn World.disturb_field(edit self) {
   @hand.step(edit @field, step_seconds)
   @wind.step(step_seconds, edit @rng)
+  if @w_steps is some(steps) {
+    // The field spaces these waves out.
+    if steps >= steps_to_hold_w { @shake() }
+    @w_steps = steps + 1
+  }
+
   @squeeze_left = max(@squeeze_left - step_seconds, 0)
-  pressure = if @squeeze_left > 0 { squeeze_pressure } else { @wind.pressure() }
+  pressure = if @is_s_down or @squeeze_left > 0 { squeeze_pressure } else { @wind.pressure() }
   pushed = Side.all.filter(side => @pushes[Int(side)].is_on())
   @field.step(@hand.drag, pushed, pressure, step_seconds)
   for edit push in @pushes { push.step(step_seconds) }

@@ -324,8 +324,8 @@ test "a minute of squeezing doesn't leave the belt short of fast specks for good
 }
 
 fn push_once(edit world: World, side: Side) {
-  world.hold_side(side)
-  world.release_side(side)
+  world.hold_key(:arrow(side))
+  world.lift_key(:arrow(side))
 }
 
 fn glow_on(world: World, side: Side) -> F32 {
@@ -353,25 +353,25 @@ test "a push lights its own side of the sky, mostly in green, and wakes some din
 test "a push lasts two seconds, or until its key is lifted, however the key repeats" {
   var world = World(1)
   steps_held = each(0, 60, 300)
-  world.hold_side(:left)
+  world.hold_key(:arrow(:left))
   for step in 0..max(steps_held, 115) {
-    if step < steps_held { world.hold_side(:left) } else { world.release_side(:left) }
+    if step < steps_held { world.hold_key(:arrow(:left)) } else { world.lift_key(:arrow(:left)) }
     world.step()
   }
 
   expect strained_sides(world) == [:left]
-  world.release_side(:left)
+  world.lift_key(:arrow(:left))
   for _ in 0..20 { world.step() }
   expect strained_sides(world).is_empty()
 }
 
 test "each side is held and let go by itself" {
   var world = World(1)
-  for side in Side.all { world.hold_side(side) }
+  for side in Side.all { world.hold_key(:arrow(side)) }
   run_for(edit world, 4)
   expect strained_sides(world) == [:left, :right]
 
-  world.release_side(:left)
+  world.lift_key(:arrow(:left))
   run_for(edit world, 1)
   expect strained_sides(world) == [:right]
 }
@@ -402,8 +402,8 @@ type Act =
   | squeeze
   | shake
   | toggle_wind
-  | hold_side(Side)
-  | release_side(Side)
+  | hold_key(Key)
+  | lift_key(Key)
 
 type Acts = List<Act> where it.size <= 6
 
@@ -415,20 +415,53 @@ fn perform(edit world: World, act: Act) {
     :squeeze => world.squeeze()
     :shake => world.shake()
     :toggle_wind => world.toggle_wind()
-    :hold_side(side) => world.hold_side(side)
-    :release_side(side) => world.release_side(side)
+    :hold_key(key) => world.hold_key(key)
+    :lift_key(key) => world.lift_key(key)
   }
 }
 
 test "nothing but its own release ends the push on a side that's held" (acts: Acts) {
   set_time_limit(5m)
   var world = World(1)
-  world.hold_side(:left)
+  world.hold_key(:arrow(:left))
   for act in acts {
-    if act != :release_side(:left) { perform(edit world, act) }
+    if act != :lift_key(:arrow(:left)) { perform(edit world, act) }
     for _ in 0..steps_per_second / 2 { world.step() }
     expect strained_sides(world).has(:left)
   }
+}
+
+test "nothing but its own lift ends a held S or W" (acts: Acts) {
+  set_time_limit(5m)
+  key = each(Key.s, :w)
+  var world = World(1)
+  world.hold_key(key)
+  for act in acts {
+    if act != :lift_key(key) { perform(edit world, act) }
+    for _ in 0..steps_per_second / 2 { world.step() }
+  }
+
+  // By then any other squeeze or wave has worn off.
+  world.cancel_press()
+  world.lift_key(if key == :s { :w } else { :s })
+  run_for(edit world, 4)
+  expect (world.field.strain(vec2(0, 9)) > 0.7) == (key == :s)
+  expect (world.field.shaking(vec2(2.2, -2.2)) > 0.1) == (key == :w)
+}
+
+test "a single press of S or W does just what its button does" {
+  var keyed = World(1), clicked = World(1)
+  key = each(Key.s, :w)
+  keyed.hold_key(key)
+  if key == :s { clicked.squeeze() } else { clicked.shake() }
+  lifted_at = each(0, 6, 29)
+  for step in 0..4 * steps_per_second {
+    if step == lifted_at { keyed.lift_key(key) }
+    keyed.step()
+    clicked.step()
+  }
+
+  expect keyed.belt == clicked.belt and keyed.belt.light != Tally {}
 }
 
 // All the light in the air, whether it's shining yet or not.
@@ -466,7 +499,7 @@ test "whatever the viewer has done, the field is at rest eight seconds after it 
   }
 
   world.release()
-  for side in Side.all { world.release_side(side) }
+  for key in [Key.s, :w, :arrow(:left), :arrow(:right)] { world.lift_key(key) }
   if world.wind.is_on { world.toggle_wind() }
   run_for(edit world, 8)
   expect world.field.is_at_rest()
