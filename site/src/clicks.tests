@@ -1,0 +1,73 @@
+// Double clicks and double taps on the buttons.
+import test_tabs { BrowserTab, css }
+import ./viewer { hurry_to_dawn, open_page, pass_time, units }
+
+with test_tabs
+
+type Means = mouse | finger
+
+fn press_twice(tab: BrowserTab, button: Str, means: Means) {
+  tab.hover(button)
+  box = tab.bounding_box(button)
+  for _ in 0..2 {
+    press_at(tab, box.x + box.width / 2.0, box.y + box.height / 2.0, means)
+    pass_time(tab, 200ms)
+  }
+}
+
+fn is_explaining(tab: BrowserTab) -> Bool { tab.count(css("dialog")) > 0 }
+
+// Presses whatever is at this place in the window.
+fn press_at(tab: BrowserTab, x: F64, y: F64, means: Means) {
+  layer = css(if is_explaining(tab) { "dialog" } else { "html" })
+  corner = tab.bounding_box(layer)
+  match means {
+    :mouse => {
+      tab.point_at(layer, x - corner.x, y - corner.y)
+      tab.pointer_down()
+      tab.pointer_up()
+    }
+    :finger => {
+      tab.finger_down(layer, x - corner.x, y - corner.y)
+      tab.finger_up()
+    }
+  }
+}
+
+fn expect_dark_after(tab: BrowserTab, time: Duration) {
+  pass_time(tab, time)
+  expect ["red", "green", "violet"].map(color => units(tab, color)) == [0, 0, 0]
+  expect tab.is_visible("Drag the field to light the sky.")
+}
+
+test "a double click or tap on Another night begins it dark, with its usual wish" {
+  set_time_limit(20m)
+  tab = open_page()
+  hurry_to_dawn(tab)
+  press_twice(tab, "Another night", each(Means.mouse, :finger))
+  expect_dark_after(tab, 10s)
+  expect tab.texts(css(".wish-card h2, .wish b"))
+    == ["Night 2 Egg 1 of 3", "dark on the left and green on the right"]
+}
+
+test "a double click or tap on Close leaves the sky dark, and a tap a second later lights it" {
+  set_time_limit(10m)
+  means = each(Means.mouse, :finger)
+  tab = open_page()
+  tab.click("How it works")
+  pass_time(tab, 1s)
+  press_twice(tab, "Close", means)
+  expect_dark_after(tab, 10s)
+
+  tab.click("How it works")
+  pass_time(tab, 1s)
+  tab.hover("Close")
+  close = tab.bounding_box("Close")
+  for _ in 0..2 {
+    press_at(tab, close.x + 20.0, close.y + 20.0, means)
+    pass_time(tab, 1s)
+  }
+
+  pass_time(tab, 4s)
+  expect units(tab, "red") > 0
+}
