@@ -6,11 +6,12 @@ with test_tabs
 
 type Means = mouse | finger
 
-fn press_twice(tab: BrowserTab, button: Str, means: Means) {
+// `across` is how far along the button the presses land, from 0 to 1.
+fn press_twice(tab: BrowserTab, button: Str, means: Means, across: F64 = 0.5) {
   tab.hover(button)
   box = tab.bounding_box(button)
   for _ in 0..2 {
-    press_at(tab, box.x + box.width / 2.0, box.y + box.height / 2.0, means)
+    press_at(tab, box.x + across * box.width, box.y + box.height / 2.0, means)
     pass_time(tab, 200ms)
   }
 }
@@ -70,4 +71,47 @@ test "a double click or tap on Close leaves the sky dark, and a tap a second lat
 
   pass_time(tab, 4s)
   expect units(tab, "red") > 0
+}
+
+fn settings(tab: BrowserTab) -> List<Text> { tab.texts(css(".wish b, [aria-pressed]")) }
+
+test "a double press only opens or closes the explanation, whatever then lies under it" {
+  set_time_limit(20m)
+  means = each(Means.mouse, :finger)
+  tab = open_page()
+  before = settings(tab)
+  for (width, height) in [(375, 553), (667, 375)] {
+    tab.resize(width, height)
+    for across in [0.1, 0.35, 0.6, 0.9] {
+      press_twice(tab, "How it works", means)
+      pass_time(tab, 600ms)
+      expect is_explaining(tab)
+
+      press_twice(tab, "Close", means, across: across)
+      pass_time(tab, 600ms)
+      expect not is_explaining(tab) and settings(tab) == before
+    }
+  }
+
+  // A press beside the explanation closes it too.
+  tab.click("How it works")
+  for _ in 0..2 { press_at(tab, 5.0, 180.0, means) }
+  expect not is_explaining(tab)
+  expect_dark_after(tab, 5s)
+}
+
+test "a button that stays counts both presses, and one that slips off it doesn't reach the field" {
+  set_time_limit(10m)
+  means = each(Means.mouse, :finger)
+  tab = open_page()
+  press_twice(tab, "Change left wish", means)
+  press_twice(tab, "Forest", means)
+  expect settings(tab) == ["red on the left and green on the right", "Gusts off", "Forest off"]
+
+  for button in ["Change right wish", "Forest"] {
+    box = tab.bounding_box(button)
+    for y in [-4.0, 10.0] { press_at(tab, box.x + 25.0, box.y + box.height + y, means) }
+  }
+
+  expect_dark_after(tab, 5s)
 }
