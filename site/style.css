@@ -178,6 +178,9 @@ main > header, .ledger { border-radius: 2rem; background: #07081590; box-shadow:
 .controls button:focus-visible { outline: 2px dashed #b4c0e0; outline-offset: 1px; }
 .controls small { display: block; color: inherit; font-size: 0.75rem; font-weight: 700; }
 
+.shield { position: fixed; width: 5rem; height: 5rem; margin: -2.5rem; border-radius: 50%; touch-action: none; user-select: none; }
+.shield.over_buttons { z-index: 1; }
+
 dialog h2:focus { outline: none; }
 
 .no-gpu { position: fixed; inset: 45% 0 auto; text-align: center; color: #eafff4; }

@@ -4,6 +4,7 @@ import ./field { Side }
 import ./nest { seconds_to_hatch }
 import ./pace { steps_per_second }
 import ./session
+import ./shield
 import ./sky { Look, Sky }
 
 pub view Card(on.another_night) {
@@ -12,7 +13,14 @@ pub view Card(on.another_night) {
     if session.world.night_length() is some(seconds) {
       <h2>"Night {session.world.night}"</h2>
       <p class="dawn" role="status">{dawn_news(seconds)}</p>
-      <button class="again" aria-keyshortcuts="N" on.click={on.another_night()}>
+      <button
+        class="again"
+        aria-keyshortcuts="N"
+        on.click={
+          shield.raise(event)
+          on.another_night()
+        }
+      >
         <Icon name={icons.moon}/>"Another night"<kbd aria-hidden="true">"N"</kbd>
       </button>
     }
@@ -28,7 +36,7 @@ view Wish(wish: Sky) {
   </h2>
   <div class="wish">
     // The buttons come before the words, so that they stay under the finger as the words change.
-    <div class="chooser">
+    <div class="chooser" role="presentation" on.click={shield.raise(event)}>
       <ChangeButton side={:left} shortcut="L"/>
       <svg viewBox="-26 -26 52 28" aria-hidden="true">
         <HalfPicture side={:left} look={wish.left}/>

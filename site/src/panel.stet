@@ -7,6 +7,7 @@ import ./belt { Tally }
 import ./card { Card }
 import ./field { Side }
 import ./session
+import ./shield { Shield }
 import ./world { Key }
 
 const zoom_step = 1.25
@@ -70,7 +71,13 @@ fn explain() {
   session.lift_keys()
 }
 
+fn close_by_click(click: PointerEvent) {
+  @is_explaining = false
+  shield.raise(click, layer: :over_buttons)
+}
+
 pub view Panel() {
+  <Shield/>
   <header>
     <h1>"Lights for the Long Night"</h1>
     <p>"Drag the field to squeeze it. "<br/>"Tap to shake it."</p>
@@ -107,7 +114,7 @@ view Ledger() {
 }
 
 view Controls() {
-  <div class="controls">
+  <div class="controls" role="presentation" on.click={shield.raise(event)}>
     <button data-tip="Spill fast specks, for green" data-tip-keys="S" on.click={session.squeeze()}>
       <Icon name={icons.shrink}/>"Squeeze"
     </button>
@@ -151,7 +158,12 @@ view Switch(label: Str, is_on: Bool, children: view(), ...button) {
 }
 
 view Explanation() {
-  <Dialog aria-label="About the lights" on.close={@is_explaining = false}>
+  <Dialog
+    aria-label="About the lights"
+    on.close={@is_explaining = false}
+    on.click={if event.target_is_self { shield.raise(event, layer: :over_buttons) }}
+  >
+    <Shield/>
     <div class="stack">
       // The focus would otherwise go to Close, and scroll a short window to the end.
       <h2 tabindex="-1" autofocus>"Where the lights come from"</h2>
@@ -180,7 +192,7 @@ view Explanation() {
         "leaves the egg cold. An egg needs some light, so it never wishes for dark on both sides."
       </p>
       <shortcuts.Sheet commands={commands}/>
-      <button class="primary" on.click={@is_explaining = false}>"Close"</button>
+      <button class="primary" on.click={close_by_click(event)}>"Close"</button>
     </div>
   </Dialog>
 }
