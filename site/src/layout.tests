@@ -203,6 +203,22 @@ test "nothing is covered by any wish, hatching or dawn in three nights, and then
   expect tab.texts(css(".wish-card h2, .wish b")) == ["Night 4 Egg 1 of 3", "green on both sides"]
 }
 
+test "the first click on Gusts turns them on, after the mouse has rested on Squeeze" {
+  set_time_limit(10m)
+  (width, height) = each((1200, 750), (1024, 768))
+  tab = open_page()
+  tab.resize(width, height)
+  tab.hover("Squeeze")
+  pass_time(tab, 2s)
+  expect tab.is_visible(role(:tooltip))
+
+  gusts = tab.bounding_box("Gusts")
+  tab.point_at(css("html"), gusts.x + gusts.width / 2.0, gusts.y + gusts.height / 2.0)
+  tab.pointer_down()
+  tab.pointer_up()
+  expect tab.attribute("Gusts", "aria-pressed") == "true"
+}
+
 test "on a phone held sideways, no tooltip covers the forest, a button or any words" {
   set_time_limit(10m)
   tab = open_page()
