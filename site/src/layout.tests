@@ -219,10 +219,10 @@ test "the first click on Gusts turns them on, after the mouse has rested on Sque
   expect tab.attribute("Gusts", "aria-pressed") == "true"
 }
 
-test "on a phone held sideways, no tooltip covers the forest, a button or any words" {
-  set_time_limit(10m)
+test "in no window does a tooltip cover the forest, a button or any words" {
+  set_time_limit(20m)
   tab = open_page()
-  for (width, height) in windows[..2] {
+  for (width, height) in windows {
     tab.resize(width, height)
     for name in ["Squeeze", "Shake", "Gusts", "Forest"] {
       tab.hover(name)
