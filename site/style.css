@@ -181,6 +181,9 @@ main > header, .ledger { border-radius: 2rem; background: #07081590; box-shadow:
 .shield { position: fixed; width: 5rem; height: 5rem; margin: -2.5rem; border-radius: 50%; touch-action: none; user-select: none; }
 .shield.over_buttons { z-index: 1; }
 
+/* A tooltip has a place of its own wherever it would cover something beside its button. */
+.tip { pointer-events: none; }
+
 dialog h2:focus { outline: none; }
 
 .no-gpu { position: fixed; inset: 45% 0 auto; text-align: center; color: #eafff4; }
@@ -200,6 +203,9 @@ dialog h2:focus { outline: none; }
   .wish p, .hint { grid-column: 1 / -1; }
   .again { grid-area: 1 / 2 / 3; align-self: center; }
   .invitation, .hatched { top: max(9rem, 50% - 35vw); }
+}
+@media (orientation: portrait) and (max-width: 47rem) {
+  .tip { inset: auto 0.75rem 8.25rem auto !important; }
 }
 @media (orientation: portrait) and (max-width: 40rem) {
   main > header { padding: 0.75rem 0.75rem 0; }
@@ -227,6 +233,7 @@ dialog h2:focus { outline: none; }
   .herd { font-size: 1rem; }
   .controls { display: grid; grid-template-columns: auto auto; }
   .controls .icon { grid-column: 2; justify-self: end; }
+  .tip { inset: auto 0.75rem 10.25rem auto !important; }
 }
 
 /* A phone held sideways has the title, the invitation and the card along its top, and any tooltip
