@@ -83,10 +83,10 @@ fn expect_clear_of_the_forest(boxes: [BoundingBox], window: Vec2) {
   }
 }
 
-// Phones and tablets held each way, and laptops.
+// Phones and tablets held each way, laptops, and phones with the browser's bars showing.
 const windows = [
   (780, 360), (667, 375), (640, 360), (932, 430), (1024, 768), (360, 740), (768, 1024), (1366, 768),
-  (1200, 750), (390, 780),
+  (1200, 750), (390, 780), (780, 280), (375, 553),
 ]
 
 fn expect_tidy_in_every_window(tab: BrowserTab) {
