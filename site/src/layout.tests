@@ -89,8 +89,8 @@ const windows = [
   (1200, 750), (390, 780), (780, 280), (375, 553),
 ]
 
-fn expect_tidy_in_every_window(tab: BrowserTab) {
-  for (width, height) in windows {
+fn expect_tidy_in_every_window(tab: BrowserTab, sizes: [(Int, Int)] = windows) {
+  for (width, height) in sizes {
     tab.resize(width, height)
     boxes = words_and_buttons(tab)
     expect_clear_of_the_forest(boxes, window_of(tab))
@@ -145,6 +145,33 @@ test "nothing is covered by any wish that the viewer can choose, and its buttons
   }
 
   expect wishes.size == 8
+}
+
+// They include the heights on each side of a change of layout.
+const sideways_heights = [280, 293, 320, 344, 345, 400, 512, 513]
+const upright_shapes = [1.475, 1.6, 1.75, 1.9, 1.91, 2.2]
+
+test "a phone's window is clear at any height that the browser's bars leave it" {
+  set_time_limit(20m)
+  tab = open_page()
+
+  // This wish has the longest words.
+  for _ in 0..2 { tab.press("r") }
+  for width in [667, 780, 932] {
+    expect_tidy_in_every_window(
+      tab,
+      sizes: sideways_heights
+        .filter(height => height * 16 <= width * 9)
+        .map(height => (width, height)),
+    )
+  }
+
+  for width in [375, 390, 430] {
+    expect_tidy_in_every_window(
+      tab,
+      sizes: upright_shapes.map(shape => (width, (F64(width) * shape).to_int_clamped())),
+    )
+  }
 }
 
 test "the card holds its buttons and words in a window that's only 320 pixels wide" {
