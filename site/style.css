@@ -27,7 +27,7 @@ main > footer {
   gap: 0.75rem;
 }
 h1, .herd, .wish-card h2 { margin: 0 0 0.3rem; color: #eafff4; font: italic 1.3rem/1.2 Georgia, serif; }
-.herd { font-size: 1.1rem; }
+.herd { width: fit-content; font-size: 1.1rem; }
 main > header, .ledger { border-radius: 2rem; background: #07081590; box-shadow: 0 0 2rem 1.5rem #07081590; }
 
 /* They lie in the air over the forest, and never show together. */
@@ -213,10 +213,37 @@ dialog h2:focus { outline: none; }
   .wish-card { inset: 4.25rem 0.5rem auto; width: auto; padding-block: 0.5em; }
   .invitation, .hatched { top: max(12.25rem, 50% - 35vw); }
 }
+
+/* With the browser's bars showing, the Forest view fills most of an upright phone. Everything closes
+   up above it and below it, and casts no shade on it. */
+@media (orientation: portrait) and (max-width: 40rem) and (min-aspect-ratio: 10/19) {
+  main > header {
+    display: flex;
+    align-items: center;
+    justify-content: space-between;
+    right: 0;
+    padding: 0.15rem 0.5rem 0;
+    font-size: 0.75rem;
+    line-height: 1.2;
+    text-align: right;
+  }
+  main > header br { display: inline; }
+  main > header p { margin: 0; }
+  h1, .herd { margin: 0; font-size: 1rem; }
+  main > header, .ledger, .invitation, .hatched { box-shadow: none; }
+  .wish-card { top: 2.1rem; row-gap: 0.2em; padding-block: 0.3em; }
+  .invitation, .hatched { top: max(10.25rem, 50% - 40vw); padding-block: 0; font-size: 1.15rem; }
+  main > footer { gap: 0.25rem; padding: 0.3rem 0.5rem; }
+  .ledger { border-radius: 0.5rem; background: #070815c0; }
+  .ledger ul { column-gap: 0.5rem; }
+  .tip { inset: auto 0.5rem 4.45rem auto !important; font-size: 0.75rem !important; }
+  .tip, .tip > * { padding-block: 0 !important; }
+}
 @media (orientation: portrait) and (width < 22.5rem) {
   .chooser { grid-column: 1 / -1; }
   .halves { grid-area: 4 / 2; }
   .hint { grid-column: 1; }
+  .controls button:not(.icon) { padding-inline: 0.4rem; }
   .invitation, .hatched { top: 15.25rem; }
 }
 
@@ -248,4 +275,14 @@ dialog h2:focus { outline: none; }
   .controls button:not([aria-pressed], .icon) { min-width: 40%; }
   .controls button:not(.icon) svg { display: none; }
   .tip { inset: 8rem auto auto 0.75rem !important; max-width: 10.5rem !important; }
+}
+
+/* With the browser's bars showing, the card needs its whole side, so the buttons go under the ledger. */
+@media (orientation: landscape) and (max-height: 21.5rem) {
+  main > header { padding: 0.5rem 0 0 0.5rem; }
+  h1 { margin: 0; font-size: 1.1rem; }
+  main > footer { flex-direction: column; align-items: start; gap: 0.3rem; padding: 0.5rem; font-size: 0.75rem; }
+  .ledger { max-width: 12rem; }
+  .ledger ul { flex-direction: row; column-gap: 0.5rem; }
+  .tip { inset: auto 0.5rem 0.5rem auto !important; max-width: 14rem !important; }
 }

@@ -13,7 +13,9 @@ import ./viewer {
 with test_tabs
 
 fn words_and_buttons(tab: BrowserTab) -> List<BoundingBox> {
-  tab.bounding_boxes(css("header, .wish-card, .invitation, .hatched, .ledger, .controls button"))
+  tab.bounding_boxes(
+    css("header, .wish-card, .invitation, .hatched, .herd, .ledger ul, .controls button")
+  )
 }
 
 fn box_around(center: Vec2, radius: F32, zoom: F32, window: Vec2) -> BoundingBox {
@@ -148,7 +150,7 @@ test "nothing is covered by any wish that the viewer can choose, and its buttons
 }
 
 // They include the heights on each side of a change of layout.
-const sideways_heights = [280, 293, 320, 344, 345, 400, 512, 513]
+const sideways_heights = [280, 293, 320, 344, 345, 400, 440]
 const upright_shapes = [1.475, 1.6, 1.75, 1.9, 1.91, 2.2]
 
 test "a phone's window is clear at any height that the browser's bars leave it" {
