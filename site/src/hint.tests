@@ -1,7 +1,12 @@
 // Does just what the page says and shows, with one finger.
 import shading { Vec2, vec2 }
-import test_tabs { BrowserTab, becomes_true, css }
-import ./viewer { open_page }
+import test_tabs { BoundingBox, BrowserTab, becomes_true, css }
+import ./field { Drag }
+import ./finger { hatches_in_30_seconds }
+import ./lens { Lens, forest_zoom }
+import ./sky { Sky }
+import ./viewer { open_page, pass_time, window_of, windows, words_and_buttons }
+import ./world { World }
 
 with test_tabs
 
@@ -55,4 +60,62 @@ test "an upright phone is told to turn for red beside dark, and then where to ho
   expect hint_shown(tab) == "Hold a finger still on the ring."
   put_finger_down(tab, marks_shown(tab).ring else panic("there's no ring"))
   expect becomes_true(30s, () => has_hatched(tab))
+}
+
+// The hint speaks of just the marks that are there, they're in plain sight, and doing as they show
+// hatches the egg. A copy of the world plays them, since the page would take an hour.
+fn expect_true_hint(tab: BrowserTab, world: World, shown: Shown, zoom: F32) {
+  (hint, window) = (hint_shown(tab), window_of(tab))
+  expect hint.contains("arrow") == (shown.arrow is not none)
+  expect hint.contains("ring") == (shown.ring is not none)
+
+  covered = words_and_buttons(tab)
+  for mark in tab.bounding_boxes(css(".marks :is(circle, path)")) {
+    expect 0.0 <= mark.x and mark.x + mark.width <= F64(window.x)
+    expect 0.0 <= mark.y and mark.y + mark.height <= F64(window.y)
+    expect covered.filter(box => box.overlaps(mark)) == []
+  }
+
+  lens = Lens(zoom: zoom)
+  drag = shown.arrow.map(((from, to)) => Drag {
+    from: lens.point_under(from, window),
+    to: lens.point_under(to, window),
+  })
+
+  expect hatches_in_30_seconds(world, drag, shown.ring.map(ring => lens.point_under(ring, window)))
+}
+
+fn is_red_beside_dark(wish: Sky) -> Bool {
+  wish == Sky { left: :red, right: :dark } or wish == Sky { left: :dark, right: :red }
+}
+
+test "in every window and both views, each wish's marks hatch it, or its hint says what to do" {
+  set_time_limit(30m)
+  zoom = each(F32(1), F32(forest_zoom))
+  tab = open_page()
+  if zoom > 1 { tab.press("f") }
+  pass_time(tab, 2s)
+  var world = World.opening()
+  for (width, height) in windows[..] + [(1920, 950)] {
+    tab.resize(width, height)
+
+    // These go through all eight wishes, and back to the first.
+    for key in ["l", "r", "l", "r", "r", "l", "r", "r"] {
+      tab.press(key)
+      world.change_wish(if key == "l" { :left } else { :right })
+      shown = marks_shown(tab)
+      if shown.arrow is not none or shown.ring is not none {
+        expect_true_hint(tab, world, shown, zoom)
+        continue
+      }
+
+      // The other view's turn shows that leaving the forest, or turning the screen, is enough.
+      expect world.nest.wish() is some(wish) and is_red_beside_dark(wish)
+      if height > width {
+        expect hint_shown(tab) == "Out of a finger's reach. Turn the screen or change the wish."
+      } else {
+        expect zoom > 1 and hint_shown(tab) == "Out of a finger's reach. Leave the forest."
+      }
+    }
+  }
 }

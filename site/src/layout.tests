@@ -7,16 +7,11 @@ import ./nest { Nest }
 import ./shells { shells_in }
 import ./skeleton { Skeleton }
 import ./viewer {
-  hurry_to_dawn, look, on_screen, open_page, pass_time, play_spell, units, window_of,
+  hurry_to_dawn, look, on_screen, open_page, pass_time, play_spell, units, window_of, windows,
+  words_and_buttons,
 }
 
 with test_tabs
-
-fn words_and_buttons(tab: BrowserTab) -> List<BoundingBox> {
-  tab.bounding_boxes(
-    css("header, .wish-card, .invitation, .hatched, .herd, .ledger ul, .controls button")
-  )
-}
 
 fn box_around(center: Vec2, radius: F32, zoom: F32, window: Vec2) -> BoundingBox {
   (left, top) = on_screen(center - radius, zoom: zoom, window: window)
@@ -84,12 +79,6 @@ fn expect_clear_of_the_forest(boxes: [BoundingBox], window: Vec2) {
     expect boxes.filter(box => places.any(place => place.overlaps(box))) == []
   }
 }
-
-// Phones and tablets held each way, laptops, and phones with the browser's bars showing.
-const windows = [
-  (780, 360), (667, 375), (640, 360), (932, 430), (1024, 768), (360, 740), (768, 1024), (1366, 768),
-  (1200, 750), (390, 780), (780, 280), (375, 553),
-]
 
 fn expect_tidy_in_every_window(tab: BrowserTab, sizes: [(Int, Int)] = windows) {
   for (width, height) in sizes {

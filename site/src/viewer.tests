@@ -1,7 +1,7 @@
 // What the page tests share: opening the world, touching it, and reading its picture and its
 // ledger.
 import shading { Vec2, vec2 }
-import test_tabs { BrowserTab, css, open_blank_tab, wait }
+import test_tabs { BoundingBox, BrowserTab, css, open_blank_tab, wait }
 import ./air { km }
 import ./globe
 import ./lens { Lens }
@@ -66,6 +66,18 @@ pub fn play_first_night(tab: BrowserTab) {
 pub fn hurry_to_dawn(tab: BrowserTab, spells: [[Str]] = [["s"], ["w"], ["left"]]) {
   for keys in spells { play_spell(tab, keys, is_hurried: true) }
   expect tab.is_visible("Another night")
+}
+
+// Phones and tablets held each way, laptops, and phones with the browser's bars showing.
+pub const windows = [
+  (780, 360), (667, 375), (640, 360), (932, 430), (1024, 768), (360, 740), (768, 1024), (1366, 768),
+  (1200, 750), (390, 780), (780, 280), (375, 553),
+]
+
+pub fn words_and_buttons(tab: BrowserTab) -> List<BoundingBox> {
+  tab.bounding_boxes(
+    css("header, .wish-card, .invitation, .hatched, .herd, .ledger ul, .controls button")
+  )
 }
 
 // The canvas fills the window, which a test may have resized.
