@@ -116,7 +116,24 @@ main > header, .ledger { border-radius: 2rem; background: #07081590; box-shadow:
 .warmth progress::-webkit-progress-bar { height: 100%; }
 .warmth progress::-webkit-progress-value { height: 100%; background: #ffb347; transition: none; }
 .warmth progress::-moz-progress-bar { background: #ffb347; }
-.hint { color: #b4c0e0; }
+.hint { min-height: 2.5em; color: #b4c0e0; }
+
+/* Their dark edge keeps them in sight against the aurora. */
+.marks {
+  position: fixed;
+  inset: 0;
+  width: 100%;
+  height: 100%;
+  fill: none;
+  stroke: #fff4d6;
+  stroke-width: 2.5;
+  stroke-linecap: round;
+  stroke-linejoin: round;
+  pointer-events: none;
+}
+.marks > * { filter: drop-shadow(0 0 1px #070815) drop-shadow(0 0 2px #070815); }
+.marks .dot { fill: #fff4d6; }
+.marks .ring { fill: #ff4d6d60; }
 
 /* The news lies where the wish's buttons do, so a double click on Another night can't hit one. */
 .dawn { display: flex; align-items: center; min-height: 2.75rem; color: #ffe2a8; font: italic 1.35em/1.2 Georgia, serif; }

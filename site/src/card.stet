@@ -1,6 +1,7 @@
 // The card that shows the night, what its egg wishes for, and how near the sky is to that.
 import icons { Icon }
 import ./field { Side }
+import ./hint { Hint }
 import ./nest { seconds_to_hatch }
 import ./pace { steps_per_second }
 import ./session
@@ -54,7 +55,7 @@ view Wish(wish: Sky) {
     <span>{warmth_in_words(@warmth)}</span>
     <progress value={@warmth} max={seconds_to_hatch * steps_per_second}></progress>
   </label>
-  <p class="hint">{hint_for(wish.left, wish.right)}</p>
+  <Hint wish={wish}/>
 }
 
 view ChangeButton(side: Side, shortcut: Str) {
@@ -101,17 +102,4 @@ fn warmth_in_words(steps: Int) -> Text {
 
 fn dawn_news(seconds: Int) -> Text {
   "Dawn came after {seconds / 60}:{(seconds % 60).zero_pad(2)}."
-}
-
-// A long drag takes the other side with it, so a sky that's half dark needs a short one. No keys
-// make red beside dark.
-table hint_for(left: Look, right: Look) -> Str {
-  :green | :green => "Keep dragging each side in turn, or hold S."
-  :red   | :red   => "Keep tapping each side in turn, or hold W."
-  :red   | :dark  => "Hold a finger still on the far left."
-  :dark  | :red   => "Hold a finger still on the far right."
-  _      | :dark  => "Hold a short drag on the far left, or hold ←."
-  :dark  | _      => "Hold a short drag on the far right, or hold →."
-  :green | :red   => "Drag the left and tap the right in turn, or hold ← and W."
-  :red   | :green => "Tap the left and drag the right in turn, or hold → and W."
 }

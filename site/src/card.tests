@@ -68,7 +68,7 @@ test "L or its button takes the left half round, the card follows at once, and t
   tab = open_page()
   for means in Means.all {
     for (left, words, hint) in [
-      ("dark", "dark on the left and green on the right", "far right, or hold →."),
+      ("dark", "dark on the left and green on the right", "or hold →."),
       ("red", "red on the left and green on the right", "or hold → and W."),
       ("green", "green on both sides", "or hold S."),
     ] {
@@ -97,7 +97,7 @@ test "L and then R don't wish for darkness, so the egg stays cold under an empty
   tab = open_page()
   for key in ["l", "r"] { tab.press(key) }
   expect wish_shown(tab) == "dark on the left and red on the right"
-  expect tab.texts(css(".hint")) == ["Hold a finger still on the far right."]
+  expect tab.texts(css(".hint")) == ["Hold a finger still on the ring."]
 
   pass_time(tab, 15s)
   expect egg_shown(tab) == "Egg 1 of 3" and warmth_shown(tab) == "The egg is cold"
@@ -170,17 +170,17 @@ test "bringing the old wish back doesn't bring its warmth back" {
   expect egg_shown(tab) == "Egg 2 of 3"
 }
 
-test "a finger that's held still, far out, makes red beside dark, as the hint says" {
+test "a finger that's held still, far out, makes red beside dark" {
   set_time_limit(10m)
-  (keys, words, side, x) = each(
-    (["l", "l", "r"], "red on the left and dark on the right", "left", 100.0),
-    (["r", "r", "l"], "dark on the left and red on the right", "right", 1100.0),
+  (keys, words, x) = each(
+    (["l", "l", "r"], "red on the left and dark on the right", 100.0),
+    (["r", "r", "l"], "dark on the left and red on the right", 1100.0),
   )
   tab = open_page()
   tab.resize(1200, 750)
   for key in keys { tab.press(key) }
   expect wish_shown(tab) == words
-  expect tab.texts(css(".hint")) == ["Hold a finger still on the far {side}."]
+  expect tab.texts(css(".hint")) == ["Hold a finger still on the ring."]
 
   tab.finger_down(css("canvas"), x, 375.0)
   pass_time(tab, 20s)

@@ -2,7 +2,7 @@
 import shading { Vec2, vec2 }
 import test_tabs { BoundingBox, BrowserTab, becomes_true, css }
 import ./field { Drag }
-import ./finger { hatches_in_30_seconds }
+import ./finger { hatches_in_30_seconds, wish_for }
 import ./lens { Lens, forest_zoom }
 import ./sky { Sky }
 import ./viewer { open_page, pass_time, window_of, windows, words_and_buttons }
@@ -44,8 +44,14 @@ test "at 780×360, the drag that's hinted at hatches green beside dark" {
   tab = open_page()
   tab.resize(780, 360)
   tab.press("r")
-  drag_finger(tab, marks_shown(tab).arrow else (vec2(30, 180), vec2(70, 180)))
+  drag_finger(tab, marks_shown(tab).arrow else panic("there's no arrow"))
   expect becomes_true(30s, () => has_hatched(tab))
+
+  // The marks move on to the next egg's wish.
+  expect hint_shown(tab) == "Hold a finger still on the ring, or hold W."
+  var world = World.opening()
+  wish_for(edit world, Sky { left: :red, right: :red })
+  expect_true_hint(tab, world, marks_shown(tab), 1)
 }
 
 test "an upright phone is told to turn for red beside dark, and then where to hold the finger" {
@@ -118,4 +124,62 @@ test "in every window and both views, each wish's marks hatch it, or its hint sa
       }
     }
   }
+}
+
+test "in the Forest view, red beside dark says to leave it, and elsewhere to zoom out or widen" {
+  set_time_limit(10m)
+  tab = open_page()
+  tab.resize(1200, 750)
+  for key in ["l", "l", "r", "f"] { tab.press(key) }
+  expect hint_shown(tab) == "Out of a finger's reach. Leave the forest."
+  tab.click("Forest")
+  expect hint_shown(tab) == "Hold a finger still on the ring."
+
+  tab.resize(1024, 768)
+  tab.press("i")
+  expect hint_shown(tab) == "Out of a finger's reach. Zoom out."
+  tab.resize(720, 740)
+  expect hint_shown(tab) == "Out of a finger's reach. Widen the window or change the wish."
+}
+
+test "the gusts have to stop for any wish but green on both sides" {
+  set_time_limit(10m)
+  tab = open_page()
+  tab.press("g")
+  expect hint_shown(tab) == "Drag from the dot to the arrow's tip and hold, or hold S."
+  tab.press("r")
+  expect hint_shown(tab) == "Turn the gusts off first, since they make both sides green."
+  expect marks_shown(tab) == Shown { arrow: none, ring: none }
+
+  tab.click("Gusts")
+  expect hint_shown(tab) == "Drag from the dot to the arrow's tip and hold, or hold ←."
+}
+
+test "in a small phone's Forest view, a drag and two taps in turn hatch red beside green" {
+  set_time_limit(10m)
+  tab = open_page()
+  tab.resize(667, 375)
+  for key in ["f", "l", "l"] { tab.press(key) }
+  pass_time(tab, 2s)
+  expect hint_shown(tab)
+    == "Drag along the arrow, hold 2 seconds, tap the ring twice and repeat, or hold → and W."
+
+  shown = marks_shown(tab)
+  for _ in 0..10 {
+    drag_finger(tab, shown.arrow else panic("there's no arrow"))
+    pass_time(tab, 2s)
+    tab.finger_up()
+    for _ in 0..2 {
+      put_finger_down(tab, shown.ring else panic("there's no ring"))
+      tab.finger_up()
+      pass_time(tab, 500ms)
+    }
+
+    if has_hatched(tab) { break }
+    expect marks_shown(tab).ring is some(ring)
+      and shown.ring is some(first)
+      and (ring - first).length() < 1
+  }
+
+  expect has_hatched(tab)
 }

@@ -11,6 +11,9 @@ pub fn Lens.new(zoom: F32 = 1) -> Lens { Lens { zoom, goal: zoom } }
 
 pub fn Lens.is_close(self) -> Bool { @goal > 1.3 }
 
+// The lens as it will be when it has stopped gliding.
+pub fn Lens.settled(self) -> Lens { Lens(zoom: @goal) }
+
 pub fn Lens.toggle(edit self) {
   @goal = if @is_close() { 1 } else { forest_zoom }
 }
@@ -32,4 +35,9 @@ pub fn Lens.camera(self, window: Vec2) -> Camera2d {
 pub fn Lens.point_under(self, pixel: Vec2, window: Vec2) -> Vec2 {
   camera = @camera(window)
   camera.top_left + pixel / window * camera.size
+}
+
+pub fn Lens.pixel_of(self, point: Vec2, window: Vec2) -> Vec2 {
+  camera = @camera(window)
+  (point - camera.top_left) / camera.size * window
 }

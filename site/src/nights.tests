@@ -216,7 +216,7 @@ test "one finger meets every wish in half a minute, by drags for green and taps 
   }
 }
 
-test "a short drag that's simply held, as the hint says, leaves the other half dark" {
+test "a short drag that's simply held leaves the other half dark" {
   var world = World.opening(night: 2)
   world.press(drags[0].from)
   world.drag_to(drags[0].to)

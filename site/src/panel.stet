@@ -6,6 +6,7 @@ import widgets/tooltips { Tooltips }
 import ./belt { Tally }
 import ./card { Card }
 import ./field { Side }
+import ./hint { Marks }
 import ./session
 import ./shield { Shield }
 import ./world { Key }
@@ -77,6 +78,7 @@ fn close_by_click(click: PointerEvent) {
 }
 
 pub view Panel() {
+  <Marks/>
   <Shield/>
   <header>
     <h1>"Lights for the Long Night"</h1>
@@ -184,7 +186,8 @@ view Explanation() {
       <p>
         "The egg warms while both halves match its wish, and cools while they don't. It hatches "
         "with twelve seconds of warmth. Hatch all three to bring the dawn, and then try another "
-        "night, which has other wishes."
+        "night, which has other wishes. A dot, an arrow or a ring on the field shows where the "
+        "card's hint means."
       </p>
       <p>
         "If a wish is too hard, or you'd like another sky, change it with the two buttons on its "
