@@ -250,9 +250,11 @@ dialog h2:focus { outline: none; }
   main > header, .ledger, .invitation, .hatched { box-shadow: none; }
   .wish-card { top: 2.1rem; row-gap: 0.2em; padding-block: 0.3em; }
   .invitation, .hatched { top: max(10.25rem, 50% - 40vw); padding-block: 0; font-size: 1.15rem; }
-  main > footer { gap: 0.25rem; padding: 0.3rem 0.5rem; }
+  main > footer { gap: 0.25rem; padding: 0.3rem; }
   .ledger { border-radius: 0.5rem; background: #070815c0; }
-  .ledger ul { column-gap: 0.5rem; }
+  /* Counts of six digits still fit on one line. */
+  .ledger ul { column-gap: 0.35rem; }
+  .ledger li::before { margin-right: 0.25em; }
   .tip { inset: auto 0.5rem 4.45rem auto !important; font-size: 0.75rem !important; }
   .tip, .tip > * { padding-block: 0 !important; }
 }
