@@ -248,7 +248,7 @@ dialog h2:focus { outline: none; }
   main > header p { margin: 0; }
   h1, .herd { margin: 0; font-size: 1rem; }
   main > header, .ledger, .invitation, .hatched { box-shadow: none; }
-  .wish-card { top: 2.1rem; row-gap: 0.2em; padding-block: 0.3em; }
+  .wish-card { inset: 2.1rem 0.3rem auto; row-gap: 0.2em; padding: 0.3em 0.6em; font-size: 0.75rem; }
   .invitation, .hatched { top: max(10.25rem, 50% - 40vw); padding-block: 0; font-size: 1.15rem; }
   main > footer { gap: 0.25rem; padding: 0.3rem; }
   .ledger { border-radius: 0.5rem; background: #070815c0; }
