@@ -5,7 +5,7 @@ import ./field { Drag }
 import ./finger { hatches_in_30_seconds, wish_for }
 import ./lens { Lens, forest_zoom }
 import ./sky { Sky }
-import ./viewer { open_page, pass_time, window_of, windows, words_and_buttons }
+import ./viewer { hurry_to_dawn, open_page, pass_time, window_of, windows, words_and_buttons }
 import ./world { World }
 
 with test_tabs
@@ -37,6 +37,38 @@ fn put_finger_down(tab: BrowserTab, at: Vec2) {
 fn drag_finger(tab: BrowserTab, arrow: (Vec2, Vec2)) {
   put_finger_down(tab, arrow.0)
   tab.finger_move(css("canvas"), F64(arrow.1.x), F64(arrow.1.y))
+}
+
+fn marks_to_the_pixel(tab: BrowserTab) -> Shown {
+  shown = marks_shown(tab)
+  Shown {
+    arrow: shown.arrow.map(((dot, tip)) => (rounded(dot), rounded(tip))),
+    ring: shown.ring.map(rounded),
+  }
+}
+
+fn rounded(at: Vec2) -> Vec2 { vec2(at.x.round(), at.y.round()) }
+
+test "at 1200×750, the first arrow crosses the pole, and green beside red has a mark on each side" {
+  set_time_limit(10m)
+  tab = open_page()
+  tab.resize(1200, 750)
+  expect marks_to_the_pixel(tab) == Shown { arrow: (vec2(472, 212), vec2(728, 212)), ring: none }
+
+  for _ in 0..2 { tab.press("r") }
+  expect marks_to_the_pixel(tab)
+    == Shown { arrow: (vec2(281, 324), vec2(281, 507)), ring: vec2(919, 324) }
+}
+
+test "there are no marks at dawn, and the second night's first arrow is on the right" {
+  set_time_limit(20m)
+  tab = open_page()
+  tab.resize(1200, 750)
+  hurry_to_dawn(tab)
+  expect marks_shown(tab) == Shown { arrow: none, ring: none }
+
+  tab.press("n")
+  expect marks_to_the_pixel(tab) == Shown { arrow: (vec2(919, 324), vec2(919, 452)), ring: none }
 }
 
 test "at 780×360, the drag that's hinted at hatches green beside dark" {

@@ -81,6 +81,19 @@ test "a tap lights the sky, but a pinch or an interrupted touch doesn't" {
   expect light_in(tab, 6s) > 100
 }
 
+test "a click with the left button shakes the field, and one with the right doesn't" {
+  set_time_limit(10m)
+  tab = open_page()
+  tab.right_click(css("canvas"))
+  pass_time(tab, 10s)
+  expect ["red", "green", "violet"].map(color => units(tab, color)) == [0, 0, 0]
+  expect tab.is_visible("Drag the field to light the sky.")
+
+  tab.click(css("canvas"))
+  pass_time(tab, 5s)
+  expect units(tab, "red") > 0
+}
+
 test "a drag ends when the button is lifted behind the explanation" {
   set_time_limit(10m)
   tab = open_page()

@@ -1,0 +1,77 @@
+// What the page does as keys go down, repeat and come up.
+import test_tabs { BrowserTab, css }
+import ./viewer { hurry_to_dawn, open_page, pass_time, units }
+
+with test_tabs
+
+fn switches_shown(tab: BrowserTab) -> List<Text> { tab.texts(css("[aria-pressed]")) }
+
+test "the second step of zoom turns Forest on, whether I is pressed again or repeats" {
+  set_time_limit(10m)
+  tab = open_page()
+  whole_field = tab.bounding_box(css(".marks .dot"))
+  tab.press("i")
+  expect switches_shown(tab) == ["Gusts off", "Forest off"]
+  tab.press("i")
+  expect switches_shown(tab) == ["Gusts off", "Forest on"]
+
+  // The hint's dot is at a place in the world, so it shows where the camera is.
+  pass_time(tab, 2s)
+  expect tab.bounding_box(css(".marks .dot")).x < whole_field.x - 20.0
+  tab.press("f")
+  expect switches_shown(tab) == ["Gusts off", "Forest off"]
+  pass_time(tab, 2s)
+  expect (tab.bounding_box(css(".marks .dot")).x - whole_field.x).abs() < 0.1
+
+  tab.key_down("i")
+  expect switches_shown(tab) == ["Gusts off", "Forest off"]
+  tab.key_repeat("i")
+  expect switches_shown(tab) == ["Gusts off", "Forest on"]
+}
+
+test "S, W, G and F do nothing while the explanation is open" {
+  set_time_limit(10m)
+  tab = open_page()
+  for key in ["?", "s", "w", "g", "f"] { tab.press(key) }
+  pass_time(tab, 6s)
+  tab.press("escape")
+  expect switches_shown(tab) == ["Gusts off", "Forest off"]
+  expect ["red", "green", "violet"].map(color => units(tab, color)) == [0, 0, 0]
+  expect tab.is_visible("Drag the field to light the sky.")
+}
+
+test "S and L still wait for an explanation that's out of sight for want of a GPU" {
+  set_time_limit(10m)
+  tab = open_page()
+  tab.press("?")
+  tab.lose_gpu(missing_for: 5s)
+  pass_time(tab, 3s)
+  expect tab.is_visible("This page needs WebGPU.")
+
+  // F shows that the page is hearing keys.
+  for key in ["s", "l", "f"] { tab.press(key) }
+
+  pass_time(tab, 10s)
+  tab.click("Close")
+  expect tab.texts(css(".wish b")) == ["green on both sides"]
+  expect switches_shown(tab) == ["Gusts off", "Forest on"]
+  expect ["red", "green", "violet"].map(color => units(tab, color)) == [0, 0, 0]
+}
+
+test "I and ? stop repeating when another night begins, until each is pressed afresh" {
+  set_time_limit(20m)
+  tab = open_page()
+  hurry_to_dawn(tab)
+  for key in ["i", "?"] { tab.key_down(key) }
+  tab.click("Close")
+  pass_time(tab, 1s)
+  tab.click("Another night")
+  for key in ["i", "?"] { tab.key_repeat(key) }
+  expect switches_shown(tab) == ["Gusts off", "Forest off"] and tab.count(css("dialog")) == 0
+
+  for key in ["i", "?"] { tab.key_up(key) }
+  tab.press("o")
+  tab.key_down("i")
+  tab.key_repeat("i")
+  expect switches_shown(tab) == ["Gusts off", "Forest on"]
+}
