@@ -1,5 +1,6 @@
 import ./finger { hatches_in_30_seconds, wish_for }
-import ./world { Key, World }
+import ./keys { Key }
+import ./world { World }
 
 fn wishes() -> List<Sky> {
   skies = Look.all.flat_map(left => Look.all.map(right => Sky { left, right }))

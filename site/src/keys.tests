@@ -1,6 +1,5 @@
-// The keys that act on the field for as long as they're down.
 import ./belt { Tally }
-import ./world { Key, World }
+import ./world { World }
 
 // The light after twenty seconds, if the key goes down as the world opens.
 fn light_from(key: Key, steps_held: Int) -> Tally {

@@ -2,10 +2,11 @@
 import shading { Vec2, vec2 }
 import ./belt { Tally }
 import ./field { Drag, Side }
+import ./keys { Key }
 import ./nest { Night }
 import ./pace { steps_per_second }
 import ./sky { Look, Sky }
-import ./world { Key, World }
+import ./world { World }
 
 fn press(edit world: World, key: Key) {
   match key {

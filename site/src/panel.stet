@@ -7,9 +7,9 @@ import ./belt { Tally }
 import ./card { Card }
 import ./field { Side }
 import ./hint { Marks }
+import ./keys { Key }
 import ./session
 import ./shield { Shield }
-import ./world { Key }
 
 const zoom_step = 1.25
 

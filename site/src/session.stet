@@ -3,9 +3,10 @@ import browser
 import shading { Vec2, vec2 }
 import extra/gestures
 import ./field { Side }
+import ./keys { Key }
 import ./lens { Lens }
 import ./pace { step_seconds }
-import ./world { Key, World }
+import ./world { World }
 
 // The world keeps nothing on the GPU, so it outlasts the loss of one.
 pub var world = World.opening()

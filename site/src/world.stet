@@ -8,25 +8,17 @@ import ./glow { Glow }
 import ./hand { Hand }
 import ./herd { Dinosaur, sleeping_herd }
 import ./journeys
+import ./keys { Key, Keys }
 import ./nest { Nest, Night }
 import ./pace { step_seconds, steps_per_second }
-import ./push { Push }
 import ./sky { Watch }
 import ./spill
 import ./sun
 import ./wind { Wind }
 
-const squeeze_seconds = 2.2
 const squeeze_pressure: F32 = 0.8
 
-// A W that's lifted sooner than this is a single press, and shakes the field once.
-const steps_to_hold_w = steps_per_second / 2
-
-// The keys that act on the field for as long as they're down.
-pub type Key = s | w | arrow(Side)
-
 // `lit_steps` are those from the night's first flash until dawn, and `day_steps` those since dawn.
-// `w_steps` are those since W went down, if it's down.
 pub type World {
   pub readonly night: Night,
   pub readonly belt: Belt,
@@ -37,10 +29,7 @@ pub type World {
   pub readonly nest: Nest,
   pub readonly wind: Wind = Wind(),
   hand: Hand = Hand(),
-  pushes: [Push; 2] = [Push(); 2],
-  is_s_down: Bool = false,
-  w_steps: Int? = none,
-  squeeze_left: F32 = 0,
+  keys: Keys = Keys(),
   steps: Int = 0,
   lit_steps: Int = 0,
   day_steps: Int = 0,
@@ -71,10 +60,7 @@ spec fn World.is_calm(self) -> Bool {
   @field.is_at_rest()
     and not @wind.is_on
     and not @is_held()
-    and @squeeze_left == 0
-    and not @pushes.any(push => push.is_on())
-    and not @is_down(:s)
-    and not @is_down(:w)
+    and every key: Key { not @is_down(key) and not @keys.is_acting(key) }
 }
 
 // There has been no flash, none is on its way, and the three eggs are cold.
@@ -159,16 +145,10 @@ pub fn World.cancel_press(edit self) {
   @hand = Hand()
 }
 
-// Squeezes the whole field for a moment.
-pub fn World.squeeze(edit self) { @squeeze_left = squeeze_seconds }
+// Squeezes the whole field for a moment, as a single press of S does.
+pub fn World.squeeze(edit self) { @keys.begin_press(:s) }
 
-spec fn World.is_down(self, key: Key) -> Bool {
-  match key {
-    :s => @is_s_down
-    :w => @w_steps is not none
-    :arrow(side) => @pushes[Int(side)].is_held
-  }
-}
+spec fn World.is_down(self, key: Key) -> Bool { @keys.is_down(key) }
 
 // The key acts for a moment, or until it's lifted if that's later.
 pub fn World.hold_key(edit self, key: Key) {
@@ -176,17 +156,8 @@ pub fn World.hold_key(edit self, key: Key) {
     @is_down(other) == (other == key or (old self).is_down(other))
   }
 
-  match key {
-    :s => {
-      @squeeze()
-      @is_s_down = true
-    }
-    :w => {
-      @shake()
-      @w_steps = 0
-    }
-    :arrow(side) => @pushes[Int(side)].hold()
-  }
+  @keys.hold(key)
+  if key == :w { @shake() }
 }
 
 pub fn World.lift_key(edit self, key: Key) {
@@ -196,11 +167,7 @@ pub fn World.lift_key(edit self, key: Key) {
 
   claim if old @is_untouched() { @is_untouched() }
 
-  match key {
-    :s => @is_s_down = false
-    :w => @w_steps = none
-    :arrow(side) => @pushes[Int(side)].lift()
-  }
+  @keys.lift(key)
 }
 
 // Sends a wave through each side of the field.
@@ -271,15 +238,11 @@ pub fn World.step(edit self) {
 fn World.disturb_field(edit self) {
   @hand.step(edit @field, step_seconds)
   @wind.step(step_seconds, edit @rng)
-  if @w_steps is some(steps) {
-    // The field spaces these waves out.
-    if steps >= steps_to_hold_w { @shake() }
-    @w_steps = steps + 1
-  }
 
-  @squeeze_left = max(@squeeze_left - step_seconds, 0)
-  pressure = if @is_s_down or @squeeze_left > 0 { squeeze_pressure } else { @wind.pressure() }
-  pushed = Side.all.filter(side => @pushes[Int(side)].is_on())
+  // The field spaces these waves out.
+  if @keys.is_acting(:w) { @shake() }
+  pressure = if @keys.is_acting(:s) { squeeze_pressure } else { @wind.pressure() }
+  pushed = Side.all.filter(side => @keys.is_acting(:arrow(side)))
   @field.step(@hand.drag, pushed, pressure, step_seconds)
-  for edit push in @pushes { push.step(step_seconds) }
+  @keys.step()
 }
