@@ -1,11 +1,11 @@
 // The card that shows the night, what its egg wishes for, and how near the sky is to that.
 import icons { Icon }
-import ./field { Side }
 import ./hint { Hint }
 import ./nest { seconds_to_hatch }
 import ./pace { steps_per_second }
 import ./session
 import ./shield
+import ./side { Side }
 import ./sky { Look, Sky }
 
 pub view Card(on.another_night) {

@@ -2,6 +2,7 @@
 // waves. The shaders bend the lines by the same numbers that decide which specks are tipped.
 import shading { Vec2, exp, sin, smoothstep, vec2 }
 import ./globe { Polar }
+import ./side { Side }
 
 // There's room for the waves of eight taps a second.
 const wave_count = 24
@@ -62,17 +63,19 @@ fn Pull.shift(self, at: Vec2) -> Vec2 {
   reach * exp(-(at - @grip).length_squared() / (0.9 + 1.1 * reach.length_squared()))
 }
 
-// A push on one side of the field is a firm drag toward the planet.
-pub table Side | grip: Vec2     | reach: Vec2 {
-  left         | vec2(-3.2, -1) | vec2(1.4, 0.4)
-  right        | vec2(3.2, -1)  | vec2(-1.4, 0.4)
+// A push on one side of the field is a firm drag toward the planet: from `grip`, as far as `reach`.
+pub data Push { grip: Vec2, reach: Vec2 }
+
+pub table push_on(side: Side) -> Push {
+  :left  => Push { grip: vec2(-3.2, -1), reach: vec2(1.4, 0.4) }
+  :right => Push { grip: vec2(3.2, -1), reach: vec2(-1.4, 0.4) }
 }
 
 // It has several pulls for drags, so that one can spring back while the next is made, and one for a
 // push on each side.
 pub type Field {
   pulls: [Pull; pull_count] = [Pull {}; pull_count],
-  sides: [Pull; 2] = [Pull { grip: Side.left.grip }, Pull { grip: Side.right.grip }],
+  sides: [Pull; 2] = [Pull { grip: push_on(:left).grip }, Pull { grip: push_on(:right).grip }],
   squeeze: Spring = Spring {},
   waves: [Wave; wave_count] = [Wave {}; wave_count],
 }
@@ -102,7 +105,8 @@ pub fn Field.step(edit self, drag: Drag?, pushed: [Side], pressure: F32, seconds
   }
 
   for side in Side.all {
-    @sides[Int(side)].follow(if pushed.has(side) { side.reach } else { Vec2.zero() }, seconds)
+    goal = if pushed.has(side) { push_on(side).reach } else { Vec2.zero() }
+    @sides[Int(side)].follow(goal, seconds)
   }
 
   @squeeze.follow(pressure, seconds)

@@ -1,7 +1,8 @@
 // Plays the world with one finger, as the hints say to.
 import shading { Vec2 }
-import ./field { Drag, Side }
+import ./field { Drag }
 import ./pace { steps_per_second }
+import ./side { Side }
 import ./sky { Sky }
 import ./world { World }
 

@@ -1,5 +1,5 @@
 // The keys that act on the field for as long as they're down: S, W and the two arrows.
-import ./field { Side }
+import ./side { Side }
 
 pub type Key = s | w | arrow(Side)
 

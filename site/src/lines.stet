@@ -1,9 +1,10 @@
-// The shape of the field lines when nothing disturbs them. Even lines are on the right and odd ones
-// on the left, and each pair arches over the pair before it.
+// The shape of the field lines when nothing disturbs them. They come in pairs, one on each side,
+// and each pair arches over the pair before it.
 import math { pi }
 import shading { cos, mix, sin }
 import ./air { Height }
 import ./globe { Polar }
+import ./side { Side }
 import ./speck { Line, Pole, Speck, line_count }
 
 const pair_count = line_count / 2
@@ -14,10 +15,14 @@ pub table cap_width(pole: Pole) -> F32 {
   :south => 0.7
 }
 
+pub fn side_of(line: Line) -> Side {
+  if line % 2 == 1 { :left } else { :right }
+}
+
 // The line's place in either polar cap, counted from the left. The highest arches land nearest to
 // the pole.
 pub fn column(line: Line) -> Int {
-  if line % 2 == 0 { line_count - 1 - line / 2 } else { line / 2 }
+  if side_of(line) == :left { line / 2 } else { line_count - 1 - line / 2 }
 }
 
 // The same place, from -1 at the cap's left edge to 1 at its right.

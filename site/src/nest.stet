@@ -1,7 +1,7 @@
 // Three eggs, which take turns to wish for a sky, and hatch once it has warmed them.
-import ./field { Side }
 import ./herd { Dinosaur, Species }
 import ./pace { step_seconds, steps_per_second }
+import ./side { Side }
 import ./sky { Look, Sky }
 
 pub const seconds_to_hatch = 12

@@ -1,10 +1,11 @@
 // Whole nights in the world, played as a viewer would play them.
 import shading { Vec2, vec2 }
 import ./belt { Tally }
-import ./field { Drag, Side }
+import ./field { Drag }
 import ./keys { Key }
 import ./nest { Night }
 import ./pace { steps_per_second }
+import ./side { Side }
 import ./sky { Look, Sky }
 import ./world { World }
 

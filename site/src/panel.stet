@@ -5,11 +5,11 @@ import widgets/shortcuts { Command }
 import widgets/tooltips { Tooltips }
 import ./belt { Tally }
 import ./card { Card }
-import ./field { Side }
 import ./hint { Marks }
 import ./keys { Key }
 import ./session
 import ./shield { Shield }
+import ./side { Side }
 
 const zoom_step = 1.25
 

@@ -2,10 +2,10 @@
 import browser
 import shading { Vec2, vec2 }
 import extra/gestures
-import ./field { Side }
 import ./keys { Key }
 import ./lens { Lens }
 import ./pace { step_seconds }
+import ./side { Side }
 import ./world { World }
 
 // The world keeps nothing on the GPU, so it outlasts the loss of one.

@@ -1,6 +1,7 @@
 // Judges each half of the northern sky by the flashes of the last five seconds.
-import ./field { Side }
+import ./lines
 import ./pace { steps_per_second }
+import ./side { Side }
 import ./speck { Flash }
 
 const steps_remembered = 5 * steps_per_second
@@ -22,7 +23,7 @@ fn Count.look(self) -> Look {
 }
 
 fn is_over(flash: Flash, side: Side) -> Bool {
-  flash.pole == :north and (flash.line % 2 == 1) == (side == :left)
+  flash.pole == :north and lines.side_of(flash.line) == side
 }
 
 // `seen` has the flashes of each of the latest steps, oldest first.

@@ -1,5 +1,4 @@
 import ./air { Color, km }
-import ./lines
 import ./speck { Line, Pole, Route, Speck, line_count }
 
 const left_line = 1

@@ -3,7 +3,7 @@ import random { Rng }
 import shading { Vec2, vec2 }
 import ./belt { Belt, Tally }
 import ./dawn
-import ./field { Field, Side }
+import ./field { Field }
 import ./glow { Glow }
 import ./hand { Hand }
 import ./herd { Dinosaur, sleeping_herd }
@@ -11,6 +11,7 @@ import ./journeys
 import ./keys { Key, Keys }
 import ./nest { Nest, Night }
 import ./pace { step_seconds, steps_per_second }
+import ./side { Side }
 import ./sky { Watch }
 import ./spill
 import ./sun

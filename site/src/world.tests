@@ -1,5 +1,6 @@
 import shading { direction, vec2 }
 import ./belt { Tally, capacity }
+import ./field { push_on }
 import ./glow { Light }
 import ./herd { Species }
 
@@ -333,7 +334,7 @@ fn glow_on(world: World, side: Side) -> F32 {
 }
 
 fn strained_sides(world: World) -> List<Side> {
-  Side.all.filter(side => world.field.strain(side.grip) > 1)
+  Side.all.filter(side => world.field.strain(push_on(side).grip) > 1)
 }
 
 test "a push lights its own side of the sky, mostly in green, and wakes some dinosaurs" {
