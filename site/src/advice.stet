@@ -29,8 +29,13 @@ fn Room.has_space(self, from: Vec2, to: Vec2, lens: Lens) -> Bool {
 }
 
 fn Room.fits(self, gesture: Gesture, lens: Lens) -> Bool {
-  if gesture.drag is some(drag) and not @has_space(drag.from, drag.to, lens) { return false }
-  if gesture.ring is some(ring) { @has_space(ring, ring, lens) } else { true }
+  match gesture {
+    :drag(drag) => @has_space(drag.from, drag.to, lens)
+    :hold(ring) => @has_space(ring, ring, lens)
+    :drag_and_tap(drag, ring) => {
+      @has_space(drag.from, drag.to, lens) and @has_space(ring, ring, lens)
+    }
+  }
 }
 
 pub type Advice = make(Gesture) | stop_gusts | leave_forest | zoom_out | turn_screen | widen_window
@@ -39,7 +44,7 @@ pub fn advice_for(wish: Sky, has_gusts: Bool, lens: Lens, room: Room) -> Advice 
   // Gusts make both halves green, so they spoil every other sky.
   if has_gusts and wish != Sky { left: :green, right: :green } { return :stop_gusts }
 
-  gestures = gestures_for(wish)
+  gestures = gestures_for(wish.left, wish.right)
   if gestures.first_where(gesture => room.fits(gesture, lens)) is some(gesture) {
     return :make(gesture)
   }

@@ -20,7 +20,7 @@ test "in any window, at any zoom, a finger is only sent where it can be seen and
   (lens, wish) = (Lens(zoom: 1 + F32(closeness) / 170), Sky { left, right })
   match advice_for(wish, false, lens, Room { window, taken }) {
     :make(gesture) => {
-      for at in [gesture.drag?.from, gesture.drag?.to, gesture.ring].filter_map(at => at) {
+      for at in places_touched(gesture) {
         expect is_between(at, Vec2.zero(), window, lens, window)
         expect not taken.any(area => is_between(at, area.low, area.high, lens, window))
       }
@@ -32,6 +32,12 @@ test "in any window, at any zoom, a finger is only sent where it can be seen and
     :turn_screen => expect window.y > window.x
     :widen_window => expect window.y < 1.5 * window.x
   }
+}
+
+table places_touched(gesture: Gesture) -> List<Vec2> {
+  :drag(drag)               => [drag.from, drag.to]
+  :hold(ring)               => [ring]
+  :drag_and_tap(drag, ring) => [drag.from, drag.to, ring]
 }
 
 // Whether a place in the world shows between two corners, which are in pixels.

@@ -42,10 +42,10 @@ fn in_words(advice: Advice, wish: Sky) -> Text {
   "{for_a_finger}, or hold {keys}."
 }
 
-fn how_to_make(gesture: Gesture) -> Str {
-  if gesture.drag is none { return "Hold a finger still on the ring" }
-  if gesture.ring is none { return "Drag from the dot to the arrow's tip and hold" }
-  "Drag along the arrow, hold 2 seconds, tap the ring twice and repeat"
+table how_to_make(gesture: Gesture) -> Str {
+  :drag(_)            => "Drag from the dot to the arrow's tip and hold"
+  :hold(_)            => "Hold a finger still on the ring"
+  :drag_and_tap(_, _) => "Drag along the arrow, hold 2 seconds, tap the ring twice and repeat"
 }
 
 // No keys make red beside dark.
@@ -81,22 +81,27 @@ pub view Marks() {
     if session.world.nest.wish() is some(wish)
         and @room is some(room)
         and advice_on(wish, room) is :make(gesture) {
-      if gesture.drag is some(drag) {
-        <Arrow
-          from={session.lens.pixel_of(drag.from, room.window)}
-          to={session.lens.pixel_of(drag.to, room.window)}
-        />
-      }
-      if gesture.ring is some(ring) {
-        center = session.lens.pixel_of(ring, room.window)
-        <circle class="ring" cx={center.x} cy={center.y} r={mark_radius - 2.0}/>
+      match gesture {
+        :drag(drag) => <Arrow drag={drag} window={room.window}/>
+        :hold(ring) => <Ring ring={ring} window={room.window}/>
+        :drag_and_tap(drag, ring) => {
+          <Arrow drag={drag} window={room.window}/>
+          <Ring ring={ring} window={room.window}/>
+        }
       }
     }
   </svg>
 }
 
-view Arrow(from: Vec2, to: Vec2) {
-  reach = to - from
+view Ring(ring: Vec2, window: Vec2) {
+  center = session.lens.pixel_of(ring, window)
+
+  <circle class="ring" cx={center.x} cy={center.y} r={mark_radius - 2.0}/>
+}
+
+view Arrow(drag: Drag, window: Vec2) {
+  from = session.lens.pixel_of(drag.from, window)
+  reach = session.lens.pixel_of(drag.to, window) - from
 
   <g transform="translate({from.x} {from.y}) rotate({reach.y.atan2(reach.x).to_degrees()})">
     <circle class="dot" r="6"/>
