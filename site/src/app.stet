@@ -2,6 +2,7 @@
 import browser
 import gpu
 import graphics
+import ./keyboard
 import ./pace { step_seconds }
 import ./panel { Panel }
 import ./picture
@@ -44,7 +45,11 @@ task play {
 }
 
 view Page() {
-  <main class="dark" on.keydown={panel.hear_key(event)} on.keyup={session.hear_key_lift(event)}>
+  <main
+    class="dark"
+    on.keydown={keyboard.hear_key_down(event)}
+    on.keyup={keyboard.hear_key_up(event)}
+  >
     <canvas
       role="img"
       aria-label="Dinosaurs in a snowy forest on a small planet. Specks spiral along its magnetic field, and light an aurora where they reach the air."

@@ -8,7 +8,7 @@ import ./shield
 import ./side { Side }
 import ./sky { Look, Sky }
 
-pub view Card(on.another_night) {
+pub view Card() {
   <section class="wish-card" aria-label="The night">
     if session.world.nest.wish() is some(wish) { <Wish wish={wish}/> }
     if session.world.night_length() is some(seconds) {
@@ -19,7 +19,7 @@ pub view Card(on.another_night) {
         aria-keyshortcuts="N"
         on.click={
           shield.raise(event)
-          on.another_night()
+          session.begin_another_night()
         }
       >
         <Icon name={icons.moon}/>"Another night"<kbd aria-hidden="true">"N"</kbd>

@@ -1,10 +1,35 @@
-// What the page does as keys go down, repeat and come up.
 import test_tabs { BrowserTab, css }
 import ./viewer { hurry_to_dawn, open_page, pass_time, units }
 
 with test_tabs
 
 fn switches_shown(tab: BrowserTab) -> List<Text> { tab.texts(css("[aria-pressed]")) }
+
+test "the gusts stay off if their key is held a little too long" {
+  set_time_limit(10m)
+  tab = open_page()
+  tab.press("g")
+  tab.key_down("g")
+  tab.key_repeat("g")
+  tab.key_up("g")
+  expect tab.attribute("Gusts", "aria-pressed") == "false"
+}
+
+test "whichever key is held down, the switches change once at the most" {
+  set_time_limit(10m)
+  tab = open_page()
+  key = commands[each(0..commands.size)].keys
+  switched_on = css(`[aria-pressed="true"]`)
+  var seen: List<List<Text>> = [tab.texts(switched_on)]
+  tab.key_down(key)
+  for _ in 0..5 {
+    seen.push(tab.texts(switched_on))
+    tab.key_repeat(key)
+  }
+
+  changes = List.filled_by(5, k => seen[k] != seen[k + 1])
+  expect changes.count(is_changed => is_changed) <= 1
+}
 
 test "the second step of zoom turns Forest on, whether I is pressed again or repeats" {
   set_time_limit(10m)

@@ -1,79 +1,17 @@
 // The words and buttons that lie over the picture.
 import icons { Icon }
 import widgets/dialog { Dialog }
-import widgets/shortcuts { Command }
+import widgets/shortcuts
 import widgets/tooltips { Tooltips }
 import ./belt { Tally }
 import ./card { Card }
 import ./hint { Marks }
-import ./keys { Key }
+import ./keyboard
 import ./session
 import ./shield { Shield }
-import ./side { Side }
-
-const zoom_step = 1.25
-
-type Action =
-  | hold(Key)
-  | toggle_wind
-  | toggle_view
-  | zoom_in
-  | zoom_out
-  | change_wish(Side)
-  | another_night
-  | explain
-
-const commands: List<Command<Action>> = [
-  Command { id: :hold(:s), label: "Squeeze the field", keys: "s" },
-  Command { id: :hold(:arrow(:left)), label: "Squeeze its left side", keys: "left" },
-  Command { id: :hold(:arrow(:right)), label: "Squeeze its right side", keys: "right" },
-  Command { id: :hold(:w), label: "Shake it with waves", keys: "w" },
-  Command { id: :toggle_wind, label: "Stop or start the sun's gusts", keys: "g" },
-  Command { id: :toggle_view, label: "Visit the forest, or leave it", keys: "f" },
-  Command { id: :zoom_in, label: "Zoom in", keys: "i" },
-  Command { id: :zoom_out, label: "Zoom out", keys: "o" },
-  Command { id: :change_wish(:left), label: "Change the left half of the wish", keys: "l" },
-  Command { id: :change_wish(:right), label: "Change the right half of the wish", keys: "r" },
-  Command { id: :another_night, label: "Another night, once dawn has come", keys: "n" },
-  Command { id: :explain, label: "How it works", keys: "?" },
-]
-
-var listener = shortcuts.Listener()
-var is_explaining = false
-
-// The commands whose keys may still be down from the night before, and so mustn't repeat.
-var stale = List<Action>()
-
-pub fn hear_key(event: KeyEvent) {
-  chosen = @listener.press(event, commands) else return
-  counts_once = chosen is :hold(_) | :toggle_wind | :toggle_view | :change_wish(_) | :another_night
-  if event.repeat and (counts_once or @stale.has(chosen)) { return }
-  @stale.retain(id => id != chosen)
-  match chosen {
-    :hold(key) => if not @is_explaining { session.hold_key(key, event) }
-    :toggle_wind => session.toggle_wind()
-    :toggle_view => session.toggle_view()
-    :zoom_in => session.zoom_by(zoom_step)
-    :zoom_out => session.zoom_by(1.0 / zoom_step)
-    :change_wish(side) => if not @is_explaining { session.change_wish(side) }
-    :another_night => if not @is_explaining { begin_another_night() }
-    :explain => explain()
-  }
-}
-
-fn begin_another_night() {
-  if not session.world.is_day() { return }
-  session.begin_another_night()
-  @stale = commands.map(command => command.id)
-}
-
-fn explain() {
-  @is_explaining = true
-  session.lift_keys()
-}
 
 fn close_by_click(click: PointerEvent) {
-  @is_explaining = false
+  session.close_explanation()
   shield.raise(click, layer: :over_buttons)
 }
 
@@ -84,7 +22,7 @@ pub view Panel() {
     <h1>"Lights for the Long Night"</h1>
     <p>"Drag the field to squeeze it. "<br/>"Tap to shake it."</p>
   </header>
-  <Card on.another_night={begin_another_night()}/>
+  <Card/>
   if session.world.belt.light == Tally {} {
     <p class="invitation">"Drag the field to light the sky."</p>
   }
@@ -96,7 +34,7 @@ pub view Panel() {
     // Each night has new buttons, so that lifting the space bar can't click one of the old.
     <Controls key={session.world.night}/>
   </footer>
-  if @is_explaining { <Explanation/> }
+  if session.is_explaining { <Explanation/> }
   <Tooltips popup_class="tip"/>
 }
 
@@ -141,7 +79,7 @@ view Controls() {
     >
       <Icon name={icons.tree_pine}/>
     </Switch>
-    <button class="icon" aria-label="How it works" on.click={explain()}>
+    <button class="icon" aria-label="How it works" on.click={session.open_explanation()}>
       <Icon name={icons.info}/>
     </button>
   </div>
@@ -162,7 +100,7 @@ view Switch(label: Str, is_on: Bool, children: view(), ...button) {
 view Explanation() {
   <Dialog
     aria-label="About the lights"
-    on.close={@is_explaining = false}
+    on.close={session.close_explanation()}
     on.click={if event.target_is_self { shield.raise(event, layer: :over_buttons) }}
   >
     <Shield/>
@@ -194,7 +132,7 @@ view Explanation() {
         "card, or with L and R. Each press moves that half on, round dark, red and green, and "
         "leaves the egg cold. An egg needs some light, so it never wishes for dark on both sides."
       </p>
-      <shortcuts.Sheet commands={commands}/>
+      <shortcuts.Sheet commands={keyboard.commands}/>
       <button class="primary" on.click={close_by_click(event)}>"Close"</button>
     </div>
   </Dialog>

@@ -65,32 +65,6 @@ test "every switch says in a word whether it's on, wherever the focus is" {
   }
 }
 
-test "the gusts stay off if their key is held a little too long" {
-  set_time_limit(10m)
-  tab = open_page()
-  tab.press("g")
-  tab.key_down("g")
-  tab.key_repeat("g")
-  tab.key_up("g")
-  expect tab.attribute("Gusts", "aria-pressed") == "false"
-}
-
-test "whichever key is held down, the switches change once at the most" {
-  set_time_limit(10m)
-  tab = open_page()
-  key = commands[each(0..commands.size)].keys
-  switched_on = css(`[aria-pressed="true"]`)
-  var seen: List<List<Text>> = [tab.texts(switched_on)]
-  tab.key_down(key)
-  for _ in 0..5 {
-    seen.push(tab.texts(switched_on))
-    tab.key_repeat(key)
-  }
-
-  changes = List.filled_by(5, k => seen[k] != seen[k + 1])
-  expect changes.count(is_changed => is_changed) <= 1
-}
-
 test "the explanation opens at its beginning, even if it doesn't fit the window" {
   set_time_limit(10m)
   tab = open_page()

@@ -1,7 +1,9 @@
-// The page's state: the world, the camera, and what the viewer is doing to them.
+// The page's state: the world, the camera, and what the viewer is doing to them. keyboard.stet
+// decides what the keys do.
 import browser
 import shading { Vec2, vec2 }
 import extra/gestures
+import ./keyboard
 import ./keys { Key }
 import ./lens { Lens }
 import ./pace { step_seconds }
@@ -11,10 +13,8 @@ import ./world { World }
 // The world keeps nothing on the GPU, so it outlasts the loss of one.
 pub var world = World.opening()
 pub var lens = Lens()
+pub var is_explaining = false
 var pointers = gestures.Pointers()
-
-// What each key that's down stood for when it was pressed.
-var keys_down = Map<Text, Key>()
 
 pub fn step() {
   @world.step()
@@ -25,14 +25,28 @@ pub fn squeeze() { @world.squeeze() }
 
 pub fn shake() { @world.shake() }
 
+pub fn hold_key(key: Key) { @world.hold_key(key) }
+
+pub fn lift_key(key: Key) { @world.lift_key(key) }
+
 pub fn toggle_wind() { @world.toggle_wind() }
 
 pub fn change_wish(side: Side) { @world.change_wish(side) }
 
+// The new world has no key or finger down, and those that still are mustn't act on it.
 pub fn begin_another_night() {
+  if not @world.is_day() { return }
   @world.begin_another_night()
   @pointers = gestures.Pointers()
+  keyboard.stop_repeats()
 }
+
+pub fn open_explanation() {
+  @is_explaining = true
+  keyboard.lift_held_keys()
+}
+
+pub fn close_explanation() { @is_explaining = false }
 
 pub fn toggle_view() { @lens.toggle() }
 
@@ -71,37 +85,13 @@ fn forget(event: PointerEvent) -> Bool {
   @pointers.count() < count
 }
 
-// Shift or Option can change a key's name while it's down, but not its place on the keyboard.
-fn place_of_key(event: KeyEvent) -> Text {
-  if event.code.is_empty() { event.key.lower_ascii() } else { event.code }
-}
-
-pub fn hold_key(key: Key, event: KeyEvent) {
-  @keys_down[place_of_key(event)] = key
-  @world.hold_key(key)
-}
-
-pub fn hear_key_lift(event: KeyEvent) {
-  if @keys_down.swap_remove(place_of_key(event)) is some(key) { @world.lift_key(key) }
-
-  // A Mac doesn't report a key that's lifted while Command is down.
-  if event.key == "Meta" {
-    for side in Side.all { @world.lift_key(:arrow(side)) }
-    if navigator.platform.starts_with("Mac") { lift_keys() }
-  }
-}
-
-pub fn lift_keys() {
-  for _, key in replace(edit @keys_down, Map()) { @world.lift_key(key) }
-}
-
 // A button or a key that's lifted in another window may never be reported.
 task let_go_on_leaving {
   loop {
     await Window.wait_for(["blur"])
     @pointers = gestures.Pointers()
     @world.cancel_press()
-    lift_keys()
+    keyboard.lift_held_keys()
   }
 }
 
