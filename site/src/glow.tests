@@ -1,4 +1,7 @@
+import ./pace { steps_per_second }
+import ./player { Acts, energy_spent, gusty_world, light_in_the_air, perform }
 import ./speck { Energy, Line, Route, Speck }
+import ./world { World }
 
 // The glow just after one speck has dived into the air.
 pub fn glow_of(line: Line, pole: Pole, energy: Energy) -> Glow {
@@ -72,4 +75,50 @@ fn total_of(glow: Glow) -> F32 {
   var sum = Light {}
   for cell in glow.cells { sum += cell.shining }
   sum.total()
+}
+
+test "whatever the viewer does, the sky gains no more light than the specks lose" (acts: Acts) {
+  set_time_limit(5m)
+  var world = gusty_world(1)
+  for act in acts {
+    perform(edit world, act)
+    for _ in 0..steps_per_second / 2 {
+      (light, spent) = (light_in_the_air(world).total(), energy_spent(world))
+      world.step()
+
+      // The tenth of a unit is for rounding.
+      expect light_in_the_air(world).total() - light <= F32(energy_spent(world) - spent) + 0.1
+    }
+  }
+}
+
+// A plain model of one color in the whole sky, which knows nothing but the ledger's figure.
+data SkyModel { lasts: F64, counted: Int = 0, excited: F64 = 0.0, shining: F64 = 0.0 }
+
+fn SkyModel.step(edit self, counted: Int) {
+  released = @excited * 4.0 / 60.0
+  @shining += released - @shining / @lasts / 60.0
+  @excited += F64(counted - @counted) - released
+  @counted = counted
+}
+
+fn SkyModel.matches(self, light: F32) -> Bool { (F64(light) - @excited - @shining).abs() < 0.1 }
+
+test "through a storm and after it, the sky holds just the ledger's light, less what has faded" {
+  set_time_limit(2m)
+  var world = World(2)
+  var red = SkyModel { lasts: 5.0 }, green = SkyModel { lasts: 3.5 }
+  var violet = SkyModel { lasts: 2.5 }
+  world.squeeze()
+  world.shake()
+  for _ in 0..30 * steps_per_second {
+    world.step()
+    red.step(world.belt.light.red)
+    green.step(world.belt.light.green)
+    violet.step(world.belt.light.violet)
+    light = light_in_the_air(world)
+    expect red.matches(light.red) and green.matches(light.green) and violet.matches(light.violet)
+  }
+
+  expect min(red.counted, green.counted) > 1000 and violet.counted > 100
 }

@@ -1,4 +1,8 @@
+import shading { vec2 }
 import ./glow { glow_of }
+import ./pace { steps_per_second }
+import ./player { energy_spent, run_for }
+import ./world { World }
 
 fn watch(edit dinosaur: Dinosaur, glow: Glow, seconds: Int) {
   var rng = random.new(1)
@@ -40,4 +44,48 @@ test "it spends most of its time on the brighter side of its home" {
   }
 
   expect steps_on_the_right > 12_000
+}
+
+// Runs the world, and returns the species of which any woke, in the order that they did.
+fn woken_in(edit world: World, seconds: Int) -> List<Species> {
+  var woken = List<Species>()
+  for _ in 0..seconds * steps_per_second {
+    world.step()
+    for dinosaur in world.herd {
+      if dinosaur.is_awake() and not woken.has(dinosaur.species) { woken.push(dinosaur.species) }
+    }
+  }
+
+  woken
+}
+
+test "none wakes in the dark, the runners stir at a glimmer, and the hunter only under a blaze" {
+  var world = World(each(1, 2, 3))
+  expect woken_in(edit world, 5).is_empty()
+
+  world.press(vec2(-2.6, -1.5))
+  world.release()
+  expect woken_in(edit world, 25) == [:runner]
+
+  world.squeeze()
+  woken = woken_in(edit world, 8)
+  expect woken.size == Species.all.size and woken.last() == Species.hunter
+
+  run_for(edit world, 40)
+  expect not world.herd.any(dinosaur => dinosaur.is_awake())
+}
+
+test "whenever it comes, the first squeeze wakes all nine, and the first gust gives light" {
+  set_time_limit(2m)
+  var waiting = World.opening()
+  for _ in 0..40 {
+    var squeezed = copy waiting, gusty = copy waiting
+    squeezed.squeeze()
+    gusty.toggle_wind()
+    run_for(edit squeezed, 5)
+    run_for(edit gusty, 5)
+    expect squeezed.herd.count(dinosaur => dinosaur.is_awake()) == 9 and energy_spent(gusty) > 0
+
+    waiting.step()
+  }
 }

@@ -124,7 +124,7 @@ test "the night is timed from its first flash to its last hatching, and rounded 
   expect world.night_length() == steps / 60
 }
 
-fn afterglow(world: World) -> F32 { world.glow.overhead(0, 32).total() }
+fn glow_over_the_forest(world: World) -> F32 { world.glow.overhead(0, 32).total() }
 
 test "by day all twelve stay awake, and only the field makes light" {
   set_time_limit(2m)
@@ -138,12 +138,13 @@ test "by day all twelve stay awake, and only the field makes light" {
   light = world.belt.light
   for _ in 0..60 * steps_per_second {
     world.step()
-    expect world.herd.count(dinosaur => dinosaur.is_awake()) == 12 and afterglow(world) < 0.01
+    expect world.herd.count(dinosaur => dinosaur.is_awake()) == 12
+      and glow_over_the_forest(world) < 0.01
   }
 
   expect world.belt.light == light
   _ = play(edit world, [:s], 5)
-  expect world.belt.light.green > light.green + 1000 and afterglow(world) > 20
+  expect world.belt.light.green > light.green + 1000 and glow_over_the_forest(world) > 20
   expect world.night_length() == length
 }
 
@@ -163,7 +164,9 @@ test "another night begins only at dawn, and keeps nothing of the storm that was
 
     var waiting = copy world
     for _ in 0..30 * steps_per_second { waiting.step() }
-    expect waiting.belt.light == Tally {} and afterglow(waiting) == 0 and not waiting.wind.is_on
+    expect waiting.belt.light == Tally {}
+      and glow_over_the_forest(waiting) == 0
+      and not waiting.wind.is_on
     expect waiting.belt.specks.size == 1200 and waiting.field.is_at_rest()
     expect waiting.herd.size == 9 and not waiting.herd.any(dinosaur => dinosaur.is_awake())
     expect waiting.nest.eggs.size == 3 and waiting.nest.warmth == 0
