@@ -1,5 +1,6 @@
 import ./finger { hatches_in_30_seconds, wish_for }
 import ./keys { Key }
+import ./player { run_for }
 import ./sky { Sky }
 import ./world { World }
 
@@ -12,7 +13,7 @@ fn wishes() -> List<Sky> {
 fn after_holding(keys: [Key]) -> World {
   var world = World(2)
   for key in keys { world.hold_key(key) }
-  for _ in 0..16 * 60 { world.step() }
+  run_for(edit world, 16)
   for key in keys { world.lift_key(key) }
   world
 }

@@ -1,8 +1,12 @@
+// What held keys do to the world. keyboard.tests has what the page makes of a keyboard.
 import shading { vec2 }
 import ./belt { Tally }
 import ./field { push_on }
+import ./nest { Night }
 import ./pace { steps_per_second }
-import ./player { Acts, energy_spent, percent_green, perform, run_for }
+import ./player {
+  Acts, energy_spent, hatchings_in, keys_for, percent_green, perform, press_once, run_for,
+}
 import ./world { World }
 
 // The light after twenty seconds, if the key goes down as the world opens.
@@ -46,9 +50,27 @@ test "S, W and the left arrow, each held until its egg hatches, bring the dawn i
   expect world.night_length() == 47
 }
 
-fn push_once(edit world: World, side: Side) {
-  world.hold_key(:arrow(side))
-  world.lift_key(:arrow(side))
+test "holding S for three minutes hatches the first egg in 12 to 18 seconds, and no other" {
+  set_time_limit(5m)
+  var world = World.opening()
+  world.hold_key(:s)
+  hatchings = hatchings_in(edit world, 180)
+  expect hatchings.size == 1 and 12 <= hatchings[0] < 18
+}
+
+test "every wish is met in half a minute by keys that are put down once, and left there" {
+  set_time_limit(5m)
+  var world = World(1, night: Night(each(1, 2, 3)))
+  while world.nest.wish() is some(wish) {
+    keys = keys_for(wish.left, wish.right)
+    for key in keys { world.hold_key(key) }
+    for _ in 0..30 * steps_per_second {
+      if world.nest.wish() == wish { world.step() }
+    }
+
+    expect world.nest.wish() != wish
+    for key in keys { world.lift_key(key) }
+  }
 }
 
 fn glow_on(world: World, side: Side) -> F32 {
@@ -64,7 +86,7 @@ test "a push lights its own side of the sky, mostly in green, and wakes some din
   (side, other) = each((Side.left, Side.right), (Side.right, Side.left))
   var world = World.opening()
   run_for(edit world, each(0..5))
-  push_once(edit world, side)
+  press_once(edit world, :arrow(side))
   run_for(edit world, 4)
   expect glow_on(world, side) >= 5 * glow_on(world, other)
   expect world.herd.any(dinosaur => dinosaur.is_awake())
@@ -73,7 +95,7 @@ test "a push lights its own side of the sky, mostly in green, and wakes some din
   expect energy_spent(world) >= 1000 and percent_green(world) > 50
 }
 
-test "a push lasts two seconds, or until its key is lifted, however the key repeats" {
+test "a push lasts two seconds, or until its key is lifted, even if the key is put down again" {
   var world = World(1)
   steps_held = each(0, 60, 300)
   world.hold_key(:arrow(:left))
@@ -106,7 +128,7 @@ test "a push on the left leaves a drag, a squeeze and waves on the right as they
   plain.squeeze()
   plain.shake()
   var pushed = copy plain
-  push_once(edit pushed, :left)
+  press_once(edit pushed, :arrow(:left))
   for _ in 0..4 * steps_per_second {
     plain.step()
     pushed.step()

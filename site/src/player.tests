@@ -1,8 +1,10 @@
 // What the tests that play the world share, when they need no page.
 import shading { Vec2, vec2 }
+import ./field { Drag }
 import ./glow { Light }
 import ./keys { Key }
 import ./pace { steps_per_second }
+import ./sky { Look }
 import ./world { World }
 
 pub fn gusty_world(seed: Int) -> World {
@@ -14,6 +16,47 @@ pub fn gusty_world(seed: Int) -> World {
 pub fn run_for(edit world: World, seconds: Int) {
   for _ in 0..seconds * steps_per_second { world.step() }
 }
+
+// Puts the key down, and lifts it at once.
+pub fn press_once(edit world: World, key: Key) {
+  world.hold_key(key)
+  world.lift_key(key)
+}
+
+// Runs the world, and returns the second in which each egg hatched. The keys in `keep_pressing` are
+// pressed and lifted every `steps_apart`.
+pub fn hatchings_in(
+  edit world: World,
+  seconds: Int,
+  keep_pressing: [Key] = [],
+  steps_apart: Int = 60,
+) -> List<Int> {
+  var hatchings = List<Int>()
+  for step in 0..seconds * steps_per_second {
+    if step % steps_apart == 0 {
+      for key in keep_pressing { press_once(edit world, key) }
+    }
+
+    eggs = world.nest.eggs.size
+    world.step()
+    if world.nest.eggs.size < eggs { hatchings.push(step / steps_per_second) }
+  }
+
+  hatchings
+}
+
+// The keys that make each sky that's wished for.
+pub table keys_for(left: Look, right: Look) -> List<Key> {
+  :green | :green => [:s]
+  :red   | :red   => [:w]
+  :green | :dark  => [:arrow(:left)]
+  :dark  | _      => [:arrow(:right)]
+  :green | :red   => [:arrow(:left), :w]
+  :red   | _      => [:arrow(:right), :w]
+}
+
+// A drag on the right, toward the planet, that fits a wide window.
+pub const firm_drag = Drag { from: vec2(3.2, -1), to: vec2(1.8, -0.6) }
 
 pub fn drag_inward(edit world: World, from: Vec2) {
   world.press(from)

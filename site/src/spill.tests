@@ -27,7 +27,7 @@ fn light_from_shaking(steps_apart: Int) -> Int {
   energy_spent(world)
 }
 
-test "shaking faster, as by holding the key down, doesn't dim the sky" {
+test "shaking many times a second doesn't dim the sky" {
   set_time_limit(2m)
 
   // The tenth is for chance.
