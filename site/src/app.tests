@@ -2,19 +2,20 @@ import math { tau }
 import shading { Vec2, direction, vec2 }
 import test_tabs { BrowserTab, becomes_true, css, open_tab }
 import ./air { km }
-import ./field { Drag, Field }
+import ./field { Field }
 import ./globe
 import ./herd { Dinosaur, sleeping_herd }
 import ./hills { Row }
 import ./lens { forest_zoom }
 import ./lines
 import ./nest { Nest }
+import ./player { firm_drag }
 import ./shells { shells_in }
 import ./speck { Speck }
 import ./trees
 import ./viewer {
-  Seen, drag, hurry_to_dawn, look, open_in_a_gust, open_page, pass_time, play_spell, point_at,
-  seen_along, seen_at, sky_at, twin_of, units,
+  Seen, drag_firmly, hurry_to_dawn, light_shown, look, on_screen, open_in_a_gust, open_page,
+  pass_time, play_spell, put_down, seen_along, seen_at, sky_at, twin_of,
 }
 
 with test_tabs
@@ -38,9 +39,7 @@ test "a browser with no GPU is told what it needs" {
 
 fn dragged_field() -> Field {
   var field = Field()
-  for _ in 0..180 {
-    field.step(Drag { from: vec2(3.2, -1), to: vec2(1.8, -0.6) }, [], 0, 1.0 / 60)
-  }
+  for _ in 0..180 { field.step(firm_drag, [], 0, 1.0 / 60) }
 
   field
 }
@@ -48,7 +47,7 @@ fn dragged_field() -> Field {
 test "a drag draws the lines away from where they were, on that side alone" {
   set_time_limit(10m)
   tab = open_page()
-  drag(tab, vec2(3.2, -1), vec2(1.8, -0.6))
+  drag_firmly(tab, :mouse)
   pass_time(tab, 3s)
   look(tab)
   expect is_outermost_line(tab, dragged_field().bend(lines.place(30, 0.4)))
@@ -62,7 +61,7 @@ test "a drag lights the sky on its own side, with green below and red above" {
   look(tab)
   expect sky_at(tab, 1, 140).green < 50
 
-  drag(tab, vec2(3.2, -1), vec2(1.8, -0.6))
+  drag_firmly(tab, :mouse)
   pass_time(tab, 5s)
   look(tab)
   (low, high) = (sky_at(tab, 1, 140), sky_at(tab, 1, 250))
@@ -88,7 +87,7 @@ test "an arrow key lights the sky on its own side" {
 test "an arrow key lights one side while the pointer goes on holding the other" {
   set_time_limit(10m)
   tab = open_page()
-  drag(tab, vec2(3.2, -1), vec2(1.8, -0.6))
+  drag_firmly(tab, :mouse)
   tab.press("left")
   pass_time(tab, 4s)
   look(tab)
@@ -102,8 +101,7 @@ test "a press that stays put shakes down a red fringe" {
   tab = open_page()
 
   // From any nearer, the waves would reach across the pole.
-  point_at(tab, vec2(-3.2, -1.5))
-  tab.pointer_down()
+  put_down(tab, :mouse, on_screen(vec2(-3.2, -1.5)))
   pass_time(tab, 5s)
   look(tab)
   high = sky_at(tab, -1, 250)
@@ -120,7 +118,7 @@ test "the snow and the lake take on the aurora's green, and the trees stand dark
   (starlit_snow, dark_lake) = (seen_at(tab, snow), seen_along(tab, mid_lake, lakeside))
   expect starlit_snow.blue > starlit_snow.green + 25 and starlit_snow.blue > dark_lake.blue + 30
 
-  drag(tab, vec2(3.2, -1), vec2(1.8, -0.6))
+  drag_firmly(tab, :mouse)
   pass_time(tab, 5s)
   look(tab)
   expect seen_at(tab, snow).green > starlit_snow.green + 30
@@ -234,7 +232,7 @@ test "each dinosaur lies asleep in its place, and a long neck stands up under a 
   back = above_foot(long_neck, 0.55)
   expect not is_hide(seen_at(tab, back))
 
-  drag(tab, vec2(3.2, -1), vec2(1.8, -0.6))
+  drag_firmly(tab, :mouse)
   pass_time(tab, 4s)
   look(tab)
   expect is_hide(seen_at(tab, back))
@@ -270,7 +268,7 @@ fn specks_seen(tab: BrowserTab) -> List<Vec2> {
 test "a gust lights both sides of the sky, and the ledger shows the world's own figures" {
   set_time_limit(10m)
   tab = open_in_a_gust()
-  expect units(tab, "green") == twin_of(tab).belt.light.green > 0
+  expect light_shown(tab).green == twin_of(tab).belt.light.green > 0
   look(tab)
   expect sky_at(tab, 1, 140).green > 100 and sky_at(tab, -1, 140).green > 100
 }
@@ -290,10 +288,11 @@ test "every dinosaur sleeps in the dark, and squeezing wakes them all" {
 test "the Shake button and its key each make more red than green" {
   set_time_limit(10m)
   tab = open_page()
-  (red, green) = (units(tab, "red"), units(tab, "green"))
+  before = light_shown(tab)
   if each(true, false) { tab.click("Shake") } else { tab.press("w") }
   pass_time(tab, 8s)
-  expect units(tab, "red") - red > max(units(tab, "green") - green, 200)
+  light = light_shown(tab)
+  expect light.red - before.red > max(light.green - before.green, 200)
 }
 
 test "the Forest button goes in, its key comes out, and the explanation opens and closes" {
@@ -444,9 +443,9 @@ test "the world is drawn again after the GPU has been lost, and hasn't started o
   set_time_limit(10m)
   tab = open_in_a_gust()
   pass_time(tab, 8s)
-  green = units(tab, "green")
+  green = light_shown(tab).green
   tab.lose_gpu(missing_for: 1s)
   pass_time(tab, 3s)
   look(tab)
-  expect seen_at(tab, vec2(0, 0.9)).blue > 140 and units(tab, "green") >= green
+  expect seen_at(tab, vec2(0, 0.9)).blue > 140 and light_shown(tab).green >= green
 }

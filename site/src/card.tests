@@ -1,18 +1,17 @@
 import test_tabs { BrowserTab, becomes_true, css }
-import ./viewer { open_page, pass_time, play_first_night, play_spell, units }
+import ./viewer {
+  Pointer, expect_no_light_yet, halves_shown, heading_shown, light_shown, open_page, pass_time,
+  play_first_night, play_spell, wish_shown,
+}
 
 with test_tabs
-
-fn wish_shown(tab: BrowserTab) -> Text { tab.texts(css(".wish b"))[0] }
-
-fn halves_shown(tab: BrowserTab) -> List<Text> { tab.texts(css(".halves b")) }
 
 fn warmth_shown(tab: BrowserTab) -> Text { tab.texts(css(".warmth span"))[0] }
 
 test "the page opens on a cold egg's wish for green, which one press of S warms for a while" {
   set_time_limit(10m)
   tab = open_page()
-  expect tab.texts(css(".wish-card h2")) == ["Night 1 Egg 1 of 3"]
+  expect heading_shown(tab) == "Night 1 Egg 1 of 3"
   expect wish_shown(tab) == "green on both sides" and halves_shown(tab) == ["dark", "dark"]
   expect warmth_shown(tab) == "The egg is cold"
 
@@ -21,7 +20,7 @@ test "the page opens on a cold egg's wish for green, which one press of S warms 
   expect halves_shown(tab) == ["green", "green"] and warmth_shown(tab) == "Warmth 3 of 12"
 
   pass_time(tab, 25s)
-  expect tab.texts(css(".wish-card h2")) == ["Night 1 Egg 1 of 3"]
+  expect heading_shown(tab) == "Night 1 Egg 1 of 3"
   expect halves_shown(tab) == ["dark", "dark"] and warmth_shown(tab) == "The egg is cold"
 
   before = tab.texts(css(".wish-card, .ledger"))
@@ -43,7 +42,7 @@ test "each egg in turn has its own wish, picture and hint" {
   set_time_limit(10m)
   tab = open_page()
   play_spell(tab, ["s"])
-  expect tab.texts(css(".wish-card h2")) == ["Night 1 Egg 2 of 3"]
+  expect heading_shown(tab) == "Night 1 Egg 2 of 3"
   expect wish_shown(tab) == "red on both sides" and tab.has_text(css(".hint"), "hold W")
 
   play_spell(tab, ["w"])
@@ -56,26 +55,24 @@ fn halves_ticked(tab: BrowserTab) -> List<Text> {
   tab.texts(css(`.halves p:has([aria-label="as wished"])`))
 }
 
-fn egg_shown(tab: BrowserTab) -> Text { tab.texts(css(".wish-card h2 small"))[0] }
-
 const left_button = "Change left wish"
 const right_button = "Change right wish"
-
-type Means = key | mouse | finger
 
 test "L or its button takes the left half round, the card follows at once, and the sky stays dark" {
   set_time_limit(10m)
   tab = open_page()
-  for means in Means.all {
+
+  // With no pointer, it's the key.
+  for pointer in [none, some(Pointer.mouse), some(Pointer.finger)] {
     for (left, words, hint) in [
       ("dark", "dark on the left and green on the right", "or hold →."),
       ("red", "red on the left and green on the right", "or hold → and W."),
       ("green", "green on both sides", "or hold S."),
     ] {
-      match means {
-        :key => tab.press("l")
-        :mouse => tab.click(left_button)
-        :finger => tab.tap(left_button)
+      match pointer {
+        none => tab.press("l")
+        some(:mouse) => tab.click(left_button)
+        some(:finger) => tab.tap(left_button)
       }
 
       expect wish_shown(tab) == words and tab.has_text(css(".hint"), hint)
@@ -89,7 +86,7 @@ test "L or its button takes the left half round, the card follows at once, and t
   tab.tap(css(".wish svg"))
 
   pass_time(tab, 30s)
-  expect light_counted(tab) == [0, 0, 0] and tab.is_visible("Drag the field to light the sky.")
+  expect_no_light_yet(tab)
 }
 
 test "L and then R don't wish for darkness, so the egg stays cold under an empty sky" {
@@ -100,7 +97,7 @@ test "L and then R don't wish for darkness, so the egg stays cold under an empty
   expect tab.texts(css(".hint")) == ["Hold a finger still on the ring."]
 
   pass_time(tab, 15s)
-  expect egg_shown(tab) == "Egg 1 of 3" and warmth_shown(tab) == "The egg is cold"
+  expect heading_shown(tab) == "Night 1 Egg 1 of 3" and warmth_shown(tab) == "The egg is cold"
 }
 
 test "a changed wish hatches its egg, and the next egg has its usual one" {
@@ -109,10 +106,10 @@ test "a changed wish hatches its egg, and the next egg has its usual one" {
   tab.press("l")
   tab.key_down("right")
   pass_time(tab, 12s)
-  expect egg_shown(tab) == "Egg 1 of 3"
+  expect heading_shown(tab) == "Night 1 Egg 1 of 3"
 
   pass_time(tab, 6s)
-  expect egg_shown(tab) == "Egg 2 of 3" and wish_shown(tab) == "red on both sides"
+  expect heading_shown(tab) == "Night 1 Egg 2 of 3" and wish_shown(tab) == "red on both sides"
 }
 
 test "W and the left arrow hatch green beside red, whichever goes down first and so stops repeating" {
@@ -128,7 +125,7 @@ test "W and the left arrow hatch green beside red, whichever goes down first and
     pass_time(tab, 1s)
   }
 
-  expect egg_shown(tab) == "Egg 2 of 3"
+  expect heading_shown(tab) == "Night 1 Egg 2 of 3"
 }
 
 test "an S that's put down hatches two eggs, with L and R pressed in between, and then is lifted" {
@@ -136,12 +133,12 @@ test "an S that's put down hatches two eggs, with L and R pressed in between, an
   tab = open_page()
   tab.key_down("s")
   pass_time(tab, 12s)
-  expect egg_shown(tab) == "Egg 1 of 3"
-  expect becomes_true(6s, () => egg_shown(tab) == "Egg 2 of 3")
+  expect heading_shown(tab) == "Night 1 Egg 1 of 3"
+  expect becomes_true(6s, () => heading_shown(tab) == "Night 1 Egg 2 of 3")
 
   for key in ["l", "r"] { tab.press(key) }
   expect wish_shown(tab) == "green on both sides"
-  expect becomes_true(20s, () => egg_shown(tab) == "Egg 3 of 3")
+  expect becomes_true(20s, () => heading_shown(tab) == "Night 1 Egg 3 of 3")
 
   tab.key_up("s")
   pass_time(tab, 30s)
@@ -165,9 +162,9 @@ test "bringing the old wish back doesn't bring its warmth back" {
   expect wish_shown(tab) == "green on both sides" and warmth_shown(tab) == "The egg is cold"
 
   keep_squeezing(tab, 11)
-  expect egg_shown(tab) == "Egg 1 of 3"
+  expect heading_shown(tab) == "Night 1 Egg 1 of 3"
   keep_squeezing(tab, 2)
-  expect egg_shown(tab) == "Egg 2 of 3"
+  expect heading_shown(tab) == "Night 1 Egg 2 of 3"
 }
 
 test "a finger that's held still, far out, makes red beside dark" {
@@ -184,7 +181,7 @@ test "a finger that's held still, far out, makes red beside dark" {
 
   tab.finger_down(css("canvas"), x, 375.0)
   pass_time(tab, 20s)
-  expect egg_shown(tab) == "Egg 2 of 3"
+  expect heading_shown(tab) == "Night 1 Egg 2 of 3"
 }
 
 test "a held L counts once, L and R wait for the explanation, and a reload forgets the change" {
@@ -243,10 +240,6 @@ test "three wishes for green bring a quick dawn, and neither the day nor the nex
   expect wish_shown(tab) == "dark on the left and green on the right"
 }
 
-fn light_counted(tab: BrowserTab) -> List<Int> {
-  ["red", "green", "violet"].map(color => units(tab, color))
-}
-
 test "S, W and the left arrow bring the dawn, whose time stays in place of the wish" {
   set_time_limit(20m)
   tab = open_page()
@@ -256,9 +249,9 @@ test "S, W and the left arrow bring the dawn, whose time stays in place of the w
   expect "Dawn came after 1:12." <= news <= "Dawn came after 1:29."
 
   pass_time(tab, 1m)
-  light = light_counted(tab)
+  light = light_shown(tab)
   pass_time(tab, 1m)
-  expect light_counted(tab) == light and tab.texts(css(".dawn")) == [news]
+  expect light_shown(tab) == light and tab.texts(css(".dawn")) == [news]
   expect tab.texts(css(".herd")) == ["12 of 12 dinosaurs awake"]
 }
 

@@ -5,7 +5,10 @@ import ./field { Drag }
 import ./finger { hatches_in_30_seconds, wish_for }
 import ./lens { Lens, forest_zoom }
 import ./sky { Sky }
-import ./viewer { hurry_to_dawn, open_page, pass_time, window_of, windows, words_and_buttons }
+import ./viewer {
+  drag_along, heading_shown, hurry_to_dawn, keys_through_every_wish, open_page, pass_time, put_down,
+  window_of, windows, words_and_buttons,
+}
 import ./world { World }
 
 with test_tabs
@@ -27,17 +30,6 @@ fn marks_shown(tab: BrowserTab) -> Shown {
 }
 
 fn hint_shown(tab: BrowserTab) -> Text { tab.texts(css(".hint"))[0] }
-
-fn has_hatched(tab: BrowserTab) -> Bool { tab.texts(css(".wish-card h2 small")) == ["Egg 2 of 3"] }
-
-fn put_finger_down(tab: BrowserTab, at: Vec2) {
-  tab.finger_down(css("canvas"), F64(at.x), F64(at.y))
-}
-
-fn drag_finger(tab: BrowserTab, arrow: (Vec2, Vec2)) {
-  put_finger_down(tab, arrow.0)
-  tab.finger_move(css("canvas"), F64(arrow.1.x), F64(arrow.1.y))
-}
 
 fn marks_to_the_pixel(tab: BrowserTab) -> Shown {
   shown = marks_shown(tab)
@@ -76,8 +68,8 @@ test "at 780×360, the drag that's hinted at hatches green beside dark" {
   tab = open_page()
   tab.resize(780, 360)
   tab.press("r")
-  drag_finger(tab, marks_shown(tab).arrow else panic("there's no arrow"))
-  expect becomes_true(30s, () => has_hatched(tab))
+  drag_along(tab, :finger, marks_shown(tab).arrow else panic("there's no arrow"))
+  expect becomes_true(30s, () => heading_shown(tab) == "Night 1 Egg 2 of 3")
 
   // The marks move on to the next egg's wish.
   expect hint_shown(tab) == "Hold a finger still on the ring, or hold W."
@@ -96,8 +88,8 @@ test "an upright phone is told to turn for red beside dark, and then where to ho
 
   tab.resize(780, 360)
   expect hint_shown(tab) == "Hold a finger still on the ring."
-  put_finger_down(tab, marks_shown(tab).ring else panic("there's no ring"))
-  expect becomes_true(30s, () => has_hatched(tab))
+  put_down(tab, :finger, marks_shown(tab).ring else panic("there's no ring"))
+  expect becomes_true(30s, () => heading_shown(tab) == "Night 1 Egg 2 of 3")
 }
 
 // The hint speaks of just the marks that are there, they're in plain sight, and doing as they show
@@ -136,9 +128,7 @@ test "in every window and both views, each wish's marks hatch it, or its hint sa
   var world = World.opening()
   for (width, height) in windows[..] + [(1920, 950)] {
     tab.resize(width, height)
-
-    // These go through all eight wishes, and back to the first.
-    for key in ["l", "r", "l", "r", "r", "l", "r", "r"] {
+    for key in keys_through_every_wish {
       tab.press(key)
       world.change_wish(if key == "l" { :left } else { :right })
       shown = marks_shown(tab)
@@ -198,20 +188,20 @@ test "in a small phone's Forest view, a drag and two taps in turn hatch red besi
 
   shown = marks_shown(tab)
   for _ in 0..10 {
-    drag_finger(tab, shown.arrow else panic("there's no arrow"))
+    drag_along(tab, :finger, shown.arrow else panic("there's no arrow"))
     pass_time(tab, 2s)
     tab.finger_up()
     for _ in 0..2 {
-      put_finger_down(tab, shown.ring else panic("there's no ring"))
+      put_down(tab, :finger, shown.ring else panic("there's no ring"))
       tab.finger_up()
       pass_time(tab, 500ms)
     }
 
-    if has_hatched(tab) { break }
+    if heading_shown(tab) == "Night 1 Egg 2 of 3" { break }
     expect marks_shown(tab).ring is some(ring)
       and shown.ring is some(first)
       and (ring - first).length() < 1
   }
 
-  expect has_hatched(tab)
+  expect heading_shown(tab) == "Night 1 Egg 2 of 3"
 }

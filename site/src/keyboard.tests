@@ -1,5 +1,5 @@
 import test_tabs { BrowserTab, css }
-import ./viewer { hurry_to_dawn, open_page, pass_time, units }
+import ./viewer { expect_no_light_yet, hurry_to_dawn, open_page, pass_time, wish_shown }
 
 with test_tabs
 
@@ -61,8 +61,7 @@ test "S, W, G and F do nothing while the explanation is open" {
   pass_time(tab, 6s)
   tab.press("escape")
   expect switches_shown(tab) == ["Gusts off", "Forest off"]
-  expect ["red", "green", "violet"].map(color => units(tab, color)) == [0, 0, 0]
-  expect tab.is_visible("Drag the field to light the sky.")
+  expect_no_light_yet(tab)
 }
 
 test "S and L still wait for an explanation that's out of sight for want of a GPU" {
@@ -78,9 +77,9 @@ test "S and L still wait for an explanation that's out of sight for want of a GP
 
   pass_time(tab, 10s)
   tab.click("Close")
-  expect tab.texts(css(".wish b")) == ["green on both sides"]
+  expect wish_shown(tab) == "green on both sides"
   expect switches_shown(tab) == ["Gusts off", "Forest on"]
-  expect ["red", "green", "violet"].map(color => units(tab, color)) == [0, 0, 0]
+  expect_no_light_yet(tab)
 }
 
 test "I and ? stop repeating when another night begins, until each is pressed afresh" {

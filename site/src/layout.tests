@@ -7,16 +7,17 @@ import ./nest { Nest }
 import ./shells { shells_in }
 import ./skeleton { Skeleton }
 import ./viewer {
-  hurry_to_dawn, look, on_screen, open_page, pass_time, play_spell, units, window_of, windows,
-  words_and_buttons,
+  heading_shown, hurry_to_dawn, keys_through_every_wish, light_shown, look, on_screen, open_page,
+  pass_time, play_spell, window_of, windows, wish_shown, words_and_buttons,
 }
 
 with test_tabs
 
 fn box_around(center: Vec2, radius: F32, zoom: F32, window: Vec2) -> BoundingBox {
-  (left, top) = on_screen(center - radius, zoom: zoom, window: window)
-  (right, bottom) = on_screen(center + radius, zoom: zoom, window: window)
-  BoundingBox { x: left, y: top, width: right - left, height: bottom - top }
+  low = on_screen(center - radius, zoom: zoom, window: window)
+  high = on_screen(center + radius, zoom: zoom, window: window)
+  (left, top) = (F64(low.x), F64(low.y))
+  BoundingBox { x: left, y: top, width: F64(high.x) - left, height: F64(high.y) - top }
 }
 
 test "on a phone held sideways, the nine sleepers and the three eggs are in sight in both views" {
@@ -113,7 +114,7 @@ test "no words or buttons cover a dinosaur, an egg or each other, even with coun
   set_time_limit(20m)
   tab = open_page()
   expect_tidy_in_every_window(tab)
-  while min(units(tab, "red"), units(tab, "green")) < 10_000 {
+  while min(light_shown(tab).red, light_shown(tab).green) < 10_000 {
     tab.press("s")
     pass_time(tab, 2s)
   }
@@ -128,9 +129,9 @@ test "nothing is covered by any wish that the viewer can choose, and its buttons
   expect buttons.all(pair => pair.size == 2 and pair.all(box => min(box.width, box.height) >= 44.0))
 
   var wishes = Set<Text>()
-  for key in ["l", "r", "l", "r", "r", "l", "r", "r"] {
+  for key in keys_through_every_wish {
     tab.press(key)
-    wishes.add(tab.texts(css(".wish b"))[0])
+    wishes.add(wish_shown(tab))
     expect_tidy_in_every_window(tab)
     expect boxes_in_every_window(tab, css(".wish button")) == buttons
   }
@@ -218,7 +219,8 @@ test "nothing is covered by any wish, hatching or dawn in three nights, and then
     tab.click("Another night")
   }
 
-  expect tab.texts(css(".wish-card h2, .wish b")) == ["Night 4 Egg 1 of 3", "green on both sides"]
+  expect heading_shown(tab) == "Night 4 Egg 1 of 3"
+  expect wish_shown(tab) == "green on both sides"
 }
 
 test "the first click on Gusts turns them on, after the mouse has rested on Squeeze" {

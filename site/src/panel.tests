@@ -1,14 +1,11 @@
 import test_tabs { BrowserTab, css }
-import ./viewer { hurry_to_dawn, open_page, pass_time, units }
+import ./viewer {
+  energy_shown, expect_no_light_yet, heading_shown, hurry_to_dawn, invitation, light_shown,
+  open_page, pass_time, wish_shown,
+}
 import ./world { World }
 
 with test_tabs
-
-const invitation = "Drag the field to light the sky."
-
-fn flashes(tab: BrowserTab) -> Int {
-  units(tab, "red") + units(tab, "green") + units(tab, "violet")
-}
 
 test "the invitation shows until the first flash, which comes within five seconds of Gusts" {
   set_time_limit(10m)
@@ -17,10 +14,10 @@ test "the invitation shows until the first flash, which comes within five second
   expect tab.is_visible(invitation)
   for _ in 0..50 {
     pass_time(tab, 100ms)
-    expect tab.is_visible(invitation) == (flashes(tab) == 0)
+    expect tab.is_visible(invitation) == (light_shown(tab) == Tally {})
   }
 
-  expect flashes(tab) > 0
+  expect light_shown(tab) != Tally {}
 }
 
 test "one press of S wakes all nine, and the invitation isn't back when they sleep again" {
@@ -43,7 +40,7 @@ test "looking around leaves the sky dark, and so do the arrows while the explana
 
   tab.click("Close")
   pass_time(tab, 10s)
-  expect flashes(tab) == 0 and tab.is_visible(invitation)
+  expect_no_light_yet(tab)
 }
 
 test "Gusts says that it's off when it has just been clicked off, and has the focus" {
@@ -76,8 +73,6 @@ test "the explanation opens at its beginning, even if it doesn't fit the window"
   }
 }
 
-fn night_shown(tab: BrowserTab) -> Text { tab.texts(css(".wish-card h2"))[0] }
-
 test "another night begins dark and calm at the same zoom, though keys are still repeating" {
   set_time_limit(20m)
   tab = open_page()
@@ -92,16 +87,16 @@ test "another night begins dark and calm at the same zoom, though keys are still
     pass_time(tab, 1s)
   }
 
-  expect night_shown(tab) == "Night 2 Egg 1 of 3" and not tab.is_visible("Another night")
-  expect tab.texts(css(".wish b")) == ["dark on the left and green on the right"]
+  expect heading_shown(tab) == "Night 2 Egg 1 of 3" and not tab.is_visible("Another night")
+  expect wish_shown(tab) == "dark on the left and green on the right"
   expect tab.texts(css(".herd")) == ["0 of 9 dinosaurs awake"] and tab.is_visible(invitation)
-  expect flashes(tab) == 0 and units(tab, "carried") == World.opening().belt.energy()
+  expect light_shown(tab) == Tally {} and energy_shown(tab) == World.opening().belt.energy()
   expect tab.texts(css(`[aria-pressed="true"]`)) == ["Forest on"]
 
   for key in held { tab.key_up(key) }
   tab.key_down("right")
   pass_time(tab, 20s)
-  expect night_shown(tab) == "Night 2 Egg 2 of 3"
+  expect heading_shown(tab) == "Night 2 Egg 2 of 3"
 
   // A key that has been pressed afresh repeats again.
   tab.key_up("right")
@@ -111,11 +106,11 @@ test "another night begins dark and calm at the same zoom, though keys are still
     pass_time(tab, 1s)
   }
 
-  expect night_shown(tab) == "Night 2 Egg 3 of 3"
+  expect heading_shown(tab) == "Night 2 Egg 3 of 3"
 
   tab.reload()
   pass_time(tab, 100ms)
-  expect night_shown(tab) == "Night 1 Egg 1 of 3"
+  expect heading_shown(tab) == "Night 1 Egg 1 of 3"
 }
 
 test "N begins another night only if it's pressed after dawn, with the explanation closed" {
@@ -126,7 +121,7 @@ test "N begins another night only if it's pressed after dawn, with the explanati
   tab.key_repeat("n")
   tab.key_up("n")
   for key in ["?", "n", "escape"] { tab.press(key) }
-  expect night_shown(tab) == "Night 1"
+  expect heading_shown(tab) == "Night 1"
 
   // Lifting the space bar clicks the button that it was pressed on.
   tab.focus("Squeeze")
@@ -134,5 +129,5 @@ test "N begins another night only if it's pressed after dawn, with the explanati
   tab.press("n")
   tab.key_up("space")
   pass_time(tab, 5s)
-  expect night_shown(tab) == "Night 2 Egg 1 of 3" and flashes(tab) == 0
+  expect heading_shown(tab) == "Night 2 Egg 1 of 3" and light_shown(tab) == Tally {}
 }

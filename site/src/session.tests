@@ -1,15 +1,18 @@
 import test_tabs { BrowserTab, css }
-import ./viewer { drag, hurry_to_dawn, open_page, pass_time, point_at, swipe, units }
+import ./player { firm_drag }
+import ./viewer {
+  drag_firmly, expect_no_light_yet, hurry_to_dawn, light_shown, move_to, on_screen, open_page,
+  pass_time,
+}
 
 with test_tabs
 
-const grip = vec2(3.2, -1)
-const pulled = vec2(1.8, -0.6)
-
+// The red and green flashes that the ledger gains in this time.
 fn light_in(tab: BrowserTab, time: Duration) -> Int {
-  before = units(tab, "red") + units(tab, "green")
+  before = light_shown(tab)
   pass_time(tab, time)
-  units(tab, "red") + units(tab, "green") - before
+  after = light_shown(tab)
+  after.red + after.green - before.red - before.green
 }
 
 fn is_dragged(tab: BrowserTab) -> Bool { light_in(tab, 3s) > 1000 }
@@ -23,33 +26,33 @@ fn settles(tab: BrowserTab) -> Bool {
 test "a drag ends when the mouse's button is lifted, even over a control" {
   set_time_limit(10m)
   tab = open_page()
-  drag(tab, grip, pulled)
+  drag_firmly(tab, :mouse)
   expect is_dragged(tab)
 
   if each(false, true) { tab.point_at("Squeeze", 10.0, 10.0) }
   tab.pointer_up()
-  point_at(tab, pulled)
+  move_to(tab, :mouse, on_screen(firm_drag.to))
   expect settles(tab)
 }
 
 test "a drag ends when the finger is lifted or interrupted, and the next finger can drag" {
   set_time_limit(10m)
   tab = open_page()
-  swipe(tab, grip, pulled)
+  drag_firmly(tab, :finger)
   expect is_dragged(tab)
 
   if each(false, true) { tab.cancel_touch() } else { tab.finger_up() }
   expect settles(tab)
 
   // The first drag has thinned out its own side.
-  swipe(tab, vec2(-grip.x, grip.y), vec2(-pulled.x, pulled.y))
+  drag_firmly(tab, :finger, side: :left)
   expect is_dragged(tab)
 }
 
 test "a second finger lets go of the field, and the first doesn't take it up again" {
   set_time_limit(10m)
   tab = open_page()
-  swipe(tab, grip, pulled)
+  drag_firmly(tab, :finger)
   expect is_dragged(tab)
 
   tab.finger_down(css("canvas"), 300.0, 150.0, finger: 2)
@@ -86,18 +89,17 @@ test "a click with the left button shakes the field, and one with the right does
   tab = open_page()
   tab.right_click(css("canvas"))
   pass_time(tab, 10s)
-  expect ["red", "green", "violet"].map(color => units(tab, color)) == [0, 0, 0]
-  expect tab.is_visible("Drag the field to light the sky.")
+  expect_no_light_yet(tab)
 
   tab.click(css("canvas"))
   pass_time(tab, 5s)
-  expect units(tab, "red") > 0
+  expect light_shown(tab).red > 0
 }
 
 test "a drag ends when the button is lifted behind the explanation" {
   set_time_limit(10m)
   tab = open_page()
-  drag(tab, grip, pulled)
+  drag_firmly(tab, :mouse)
   expect is_dragged(tab)
 
   tab.press("?")
@@ -109,7 +111,7 @@ test "a drag ends when the button is lifted behind the explanation" {
 test "a drag ends when the viewer leaves the window, where a lift may never be heard" {
   set_time_limit(10m)
   tab = open_page()
-  drag(tab, grip, pulled)
+  drag_firmly(tab, :mouse)
   expect is_dragged(tab)
 
   tab.hide()
@@ -190,7 +192,7 @@ test "a finger from the night before neither drags, nor pinches, nor lets go for
   set_time_limit(20m)
   tab = open_page()
   hurry_to_dawn(tab)
-  swipe(tab, grip, pulled)
+  drag_firmly(tab, :finger)
   tab.press("n")
   tab.finger_move(css("canvas"), 400.0, 250.0)
   expect light_in(tab, 5s) == 0

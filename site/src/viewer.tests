@@ -1,10 +1,13 @@
 // What the page tests share: opening the world, touching it, and reading its picture and its
-// ledger.
+// words.
 import shading { Vec2, vec2 }
 import test_tabs { BoundingBox, BrowserTab, css, open_blank_tab, wait }
 import ./air { km }
+import ./belt { Tally }
 import ./globe
 import ./lens { Lens }
+import ./player { firm_drag }
+import ./side { Side }
 import ./world { World }
 
 const width = 640
@@ -43,7 +46,7 @@ pub fn look(tab: BrowserTab) {
 
 // For half a minute, holds any arrow among these keys, and presses any other each second.
 pub fn play_spell(tab: BrowserTab, keys: [Str], is_hurried: Bool = false) {
-  heading = tab.texts(css(".wish-card h2"))
+  heading = heading_shown(tab)
   arrows = keys.filter(key => key is "left" | "right")
   for key in arrows { tab.key_down(key) }
   for _ in 0..30 {
@@ -52,7 +55,7 @@ pub fn play_spell(tab: BrowserTab, keys: [Str], is_hurried: Bool = false) {
     }
 
     pass_time(tab, 1s)
-    if is_hurried and tab.texts(css(".wish-card h2")) != heading { break }
+    if is_hurried and heading_shown(tab) != heading { break }
   }
 
   for key in arrows { tab.key_up(key) }
@@ -74,6 +77,9 @@ pub const windows = [
   (1200, 750), (390, 780), (780, 280), (375, 553),
 ]
 
+// From the first egg's wish, these go through all eight, and end on it again.
+pub const keys_through_every_wish = ["l", "r", "l", "r", "r", "l", "r", "r"]
+
 pub fn words_and_buttons(tab: BrowserTab) -> List<BoundingBox> {
   tab.bounding_boxes(
     css("header, .wish-card, .invitation, .hatched, .herd, .ledger ul, .controls button")
@@ -86,36 +92,47 @@ pub fn window_of(tab: BrowserTab) -> Vec2 {
   vec2(F32(canvas.width), F32(canvas.height))
 }
 
-pub fn on_screen(at: Vec2, zoom: F32 = 1, window: Vec2 = vec2(width, height)) -> (F64, F64) {
+pub fn on_screen(at: Vec2, zoom: F32 = 1, window: Vec2 = vec2(width, height)) -> Vec2 {
   camera = Lens(zoom: zoom).camera(window)
-  pixel = (at - camera.top_left) / camera.size * window
-  (F64(pixel.x), F64(pixel.y))
+  (at - camera.top_left) / camera.size * window
+}
+
+pub type Pointer = mouse | finger
+
+pub fn move_to(tab: BrowserTab, pointer: Pointer, pixel: Vec2) {
+  match pointer {
+    :mouse => tab.point_at(css("canvas"), F64(pixel.x), F64(pixel.y))
+    :finger => tab.finger_move(css("canvas"), F64(pixel.x), F64(pixel.y))
+  }
+}
+
+pub fn put_down(tab: BrowserTab, pointer: Pointer, pixel: Vec2) {
+  match pointer {
+    :mouse => {
+      move_to(tab, :mouse, pixel)
+      tab.pointer_down()
+    }
+    :finger => tab.finger_down(css("canvas"), F64(pixel.x), F64(pixel.y))
+  }
+}
+
+// Drags from one pixel to another, and leaves the pointer down.
+pub fn drag_along(tab: BrowserTab, pointer: Pointer, pixels: (Vec2, Vec2)) {
+  put_down(tab, pointer, pixels.0)
+  move_to(tab, pointer, pixels.1)
+}
+
+pub fn drag_firmly(tab: BrowserTab, pointer: Pointer, side: Side = :right) {
+  mirror = vec2(if side == :left { -1 } else { 1 }, 1)
+  drag_along(tab, pointer, (on_screen(firm_drag.from * mirror), on_screen(firm_drag.to * mirror)))
 }
 
 pub data Seen { red: Int, green: Int, blue: Int }
 
 pub fn seen_at(tab: BrowserTab, at: Vec2, zoom: F32 = 1) -> Seen {
-  (x, y) = on_screen(at, zoom: zoom)
-  color = tab.color_at(css("canvas"), x, y)
+  pixel = on_screen(at, zoom: zoom)
+  color = tab.color_at(css("canvas"), F64(pixel.x), F64(pixel.y))
   Seen { red: color.r, green: color.g, blue: color.b }
-}
-
-pub fn point_at(tab: BrowserTab, at: Vec2) {
-  (x, y) = on_screen(at)
-  tab.point_at(css("canvas"), x, y)
-}
-
-pub fn drag(tab: BrowserTab, from: Vec2, to: Vec2) {
-  point_at(tab, from)
-  tab.pointer_down()
-  point_at(tab, to)
-}
-
-// The same with a finger, which stays down.
-pub fn swipe(tab: BrowserTab, from: Vec2, to: Vec2) {
-  (start, end) = (on_screen(from), on_screen(to))
-  tab.finger_down(css("canvas"), start.0, start.1)
-  tab.finger_move(css("canvas"), end.0, end.1)
 }
 
 // The mean color of several points in a row, since any one may fall on a star or between two rays.
@@ -137,23 +154,47 @@ pub fn sky_at(tab: BrowserTab, side: F32, kilometers: F32) -> Seen {
 }
 
 // The ledger's figure that has this class, such as "red".
-pub fn units(tab: BrowserTab, kind: Str) -> Int {
+fn units(tab: BrowserTab, kind: Str) -> Int {
   (figure, _) = tab.texts(css(".ledger .{kind}"))[0].cut(' ')
   figure.replace(",", "").to_int() else panic("the ledger has no number for {kind}")
+}
+
+pub fn energy_shown(tab: BrowserTab) -> Int { units(tab, "carried") }
+
+pub fn light_shown(tab: BrowserTab) -> Tally {
+  Tally { red: units(tab, "red"), green: units(tab, "green"), violet: units(tab, "violet") }
+}
+
+pub const invitation = "Drag the field to light the sky."
+
+// The ledger has counted no light, and the invitation is showing.
+pub fn expect_no_light_yet(tab: BrowserTab) {
+  expect light_shown(tab) == Tally {} and tab.is_visible(invitation)
+}
+
+// The card's heading, such as "Night 1 Egg 2 of 3", or "Night 1" at dawn.
+pub fn heading_shown(tab: BrowserTab) -> Text { only_text(tab, ".wish-card h2") }
+
+pub fn wish_shown(tab: BrowserTab) -> Text { only_text(tab, ".wish b") }
+
+pub fn halves_shown(tab: BrowserTab) -> List<Text> { tab.texts(css(".halves b")) }
+
+fn only_text(tab: BrowserTab, selector: Str) -> Text {
+  [text] = tab.texts(css(selector)) else panic("there isn't just one {selector}")
+  text
 }
 
 // A copy of the world that `open_in_a_gust` has just opened, which is found by the figures in its
 // ledger.
 pub fn twin_of(tab: BrowserTab) -> World {
-  shown = ["carried", "red", "green", "violet"].map(kind => units(tab, kind))
+  shown = (energy_shown(tab), light_shown(tab))
   var calm = World.opening()
   for _ in 0..10 {
     var world = copy calm
     world.toggle_wind()
     for _ in 0..seconds_into_gust * 60 + 30 {
       world.step()
-      light = world.belt.light
-      if shown == [world.belt.energy(), light.red, light.green, light.violet] { return world }
+      if shown == (world.belt.energy(), world.belt.light) { return world }
     }
 
     calm.step()
