@@ -14,8 +14,8 @@ import ./shells { shells_in }
 import ./speck { Speck }
 import ./trees
 import ./viewer {
-  Seen, drag_firmly, hurry_to_dawn, light_shown, look, on_screen, open_in_a_gust, open_page,
-  pass_time, play_spell, put_down, seen_along, seen_at, sky_at, twin_of,
+  Seen, drag_firmly, heading_shown, hold_until_hatched, keep_pressing, light_shown, look, on_screen,
+  open_in_a_gust, open_page, pass_time, put_down, seen_along, seen_at, sky_at, twin_of,
 }
 
 with test_tabs
@@ -134,11 +134,7 @@ test "the lake reflects a red sky that the zoom has left out of the window" {
   set_time_limit(10m)
   tab = open_page()
   for _ in 0..8 { tab.scroll_by(css("canvas"), 0.0, -200.0) }
-  for _ in 0..5 {
-    tab.press("w")
-    pass_time(tab, 1s)
-  }
-
+  keep_pressing(tab, "w", 5)
   look(tab)
   lake = seen_along(tab, vec2(-0.3, -0.2), vec2(0.3, -0.2), zoom: 2.5)
   expect lake.red > 50 and lake.red > lake.blue
@@ -321,7 +317,7 @@ test "each egg lies in the nest until its wish has hatched it" {
   for shell in shells { expect seen_at(tab, shell.center).red > 140 }
 
   tab.press("g")
-  for key in ["s", "w"] { play_spell(tab, [key]) }
+  for key in ["s", "w"] { keep_pressing(tab, key, 30) }
   pass_time(tab, 30s)
   expect tab.texts(css(".herd")) == ["0 of 11 dinosaurs awake"]
   look(tab)
@@ -329,7 +325,9 @@ test "each egg lies in the nest until its wish has hatched it" {
     == [false, false, true]
 
   // The last hatchling stays awake, so the snow shows only once it has wandered off.
-  play_spell(tab, ["left"])
+  tab.key_down("left")
+  pass_time(tab, 30s)
+  tab.key_up("left")
   pass_time(tab, 12s)
   look(tab)
 
@@ -344,11 +342,7 @@ test "the egg lights the snow as it warms, and hatches in a burst that's told in
   tab = open_page()
   look(tab)
   cold = seen_at(tab, beside)
-  for _ in 0..12 {
-    tab.press("s")
-    pass_time(tab, 1s)
-  }
-
+  keep_pressing(tab, "s", 12)
   look(tab)
   warm = seen_at(tab, above)
   expect seen_at(tab, beside).red > cold.red + 50 and not tab.is_visible("An egg has hatched!")
@@ -365,7 +359,18 @@ test "the sunrise spreads down the forest in ten seconds, and an aurora still sh
   set_time_limit(20m)
   (far_snow, near_snow) = (Row.ridge.point(-0.25) + vec2(0, 0.03), vec2(-0.25, 0.39))
   tab = open_page()
-  hurry_to_dawn(tab)
+
+  // Where the dinosaurs wander depends on just how the night is played. After these presses, none
+  // stands on the snow that's read.
+  for key in ["s", "w"] {
+    heading = heading_shown(tab)
+    for _ in 0..30 {
+      if heading_shown(tab) == heading { keep_pressing(tab, key, 1) }
+    }
+  }
+
+  hold_until_hatched(tab, ["left"])
+  expect tab.is_visible("Another night")
   look(tab)
   expect seen_at(tab, far_snow).red < 130
 

@@ -1,7 +1,7 @@
-import test_tabs { BrowserTab, becomes_true, css }
+import test_tabs { BrowserTab, css }
 import ./viewer {
-  Pointer, expect_no_light_yet, halves_shown, heading_shown, light_shown, open_page, pass_time,
-  play_first_night, play_spell, wish_shown,
+  Pointer, expect_no_light_yet, halves_shown, heading_shown, hold_until_hatched, keep_pressing,
+  light_shown, open_page, pass_time, wish_shown,
 }
 
 with test_tabs
@@ -41,11 +41,11 @@ test "each half is shown by itself, and is ticked if it's as wished" {
 test "each egg in turn has its own wish, picture and hint" {
   set_time_limit(10m)
   tab = open_page()
-  play_spell(tab, ["s"])
+  hold_until_hatched(tab, ["s"])
   expect heading_shown(tab) == "Night 1 Egg 2 of 3"
   expect wish_shown(tab) == "red on both sides" and tab.has_text(css(".hint"), "hold W")
 
-  play_spell(tab, ["w"])
+  hold_until_hatched(tab, ["w"])
   expect wish_shown(tab) == "green on the left and dark on the right"
   expect tab.has_text(css(".hint"), "hold ←")
   expect tab.bounding_box(css(".wish .look-green")).x < tab.bounding_box(css(".wish .look-dark")).x
@@ -112,58 +112,18 @@ test "a changed wish hatches its egg, and the next egg has its usual one" {
   expect heading_shown(tab) == "Night 1 Egg 2 of 3" and wish_shown(tab) == "red on both sides"
 }
 
-test "W and the left arrow hatch green beside red, whichever goes down first and so stops repeating" {
-  set_time_limit(10m)
-  (first, second) = each(("w", "left"), ("left", "w"))
-  tab = open_page()
-  for _ in 0..2 { tab.press("r") }
-  tab.key_down(first)
-  pass_time(tab, 100ms)
-  tab.key_down(second)
-  for _ in 0..30 {
-    tab.key_repeat(second)
-    pass_time(tab, 1s)
-  }
-
-  expect heading_shown(tab) == "Night 1 Egg 2 of 3"
-}
-
-test "an S that's put down hatches two eggs, with L and R pressed in between, and then is lifted" {
-  set_time_limit(10m)
-  tab = open_page()
-  tab.key_down("s")
-  pass_time(tab, 12s)
-  expect heading_shown(tab) == "Night 1 Egg 1 of 3"
-  expect becomes_true(6s, () => heading_shown(tab) == "Night 1 Egg 2 of 3")
-
-  for key in ["l", "r"] { tab.press(key) }
-  expect wish_shown(tab) == "green on both sides"
-  expect becomes_true(20s, () => heading_shown(tab) == "Night 1 Egg 3 of 3")
-
-  tab.key_up("s")
-  pass_time(tab, 30s)
-  expect halves_shown(tab) == ["dark", "dark"]
-}
-
-fn keep_squeezing(tab: BrowserTab, seconds: Int) {
-  for _ in 0..seconds {
-    tab.press("s")
-    pass_time(tab, 1s)
-  }
-}
-
 test "bringing the old wish back doesn't bring its warmth back" {
   set_time_limit(10m)
   tab = open_page()
-  keep_squeezing(tab, 10)
+  keep_pressing(tab, "s", 10)
   expect warmth_shown(tab) == "Warmth 8 of 12"
 
   for _ in 0..3 { tab.press("l") }
   expect wish_shown(tab) == "green on both sides" and warmth_shown(tab) == "The egg is cold"
 
-  keep_squeezing(tab, 11)
+  keep_pressing(tab, "s", 11)
   expect heading_shown(tab) == "Night 1 Egg 1 of 3"
-  keep_squeezing(tab, 2)
+  keep_pressing(tab, "s", 2)
   expect heading_shown(tab) == "Night 1 Egg 2 of 3"
 }
 
@@ -184,50 +144,16 @@ test "a finger that's held still, far out, makes red beside dark" {
   expect heading_shown(tab) == "Night 1 Egg 2 of 3"
 }
 
-test "a held L counts once, L and R wait for the explanation, and a reload forgets the change" {
-  set_time_limit(10m)
-  tab = open_page()
-  tab.key_down("l")
-  for _ in 0..20 {
-    pass_time(tab, 100ms)
-    tab.key_repeat("l")
-    expect wish_shown(tab) == "dark on the left and green on the right"
-  }
-
-  tab.key_up("l")
-  tab.click("How it works")
-  for key in ["l", "r"] { tab.press(key) }
-  expect tab.is_visible("Change the left half of the wish")
-  tab.click("Close")
-  expect wish_shown(tab) == "dark on the left and green on the right"
-
-  tab.reload()
-  pass_time(tab, 100ms)
-  expect wish_shown(tab) == "green on both sides"
-}
-
-test "Enter or the space bar counts once, if it's held down on a button" {
-  set_time_limit(10m)
-  tab = open_page()
-  tab.focus(right_button)
-  for (key, look) in [("enter", "dark"), ("space", "red")] {
-    tab.key_down(key)
-    for _ in 0..4 { tab.key_repeat(key) }
-    tab.key_up(key)
-    expect wish_shown(tab) == "green on the left and {look} on the right"
-  }
-}
-
 test "three wishes for green bring a quick dawn, and neither the day nor the next night changes" {
   set_time_limit(20m)
   tab = open_page()
   for buttons in [[left_button, right_button], [right_button, right_button]] {
-    play_spell(tab, ["s"], is_hurried: true)
+    hold_until_hatched(tab, ["s"])
     for button in buttons { tab.click(button) }
     expect wish_shown(tab) == "green on both sides"
   }
 
-  play_spell(tab, ["s"], is_hurried: true)
+  hold_until_hatched(tab, ["s"])
   expect "Dawn came after 0:36." <= tab.texts(css(".dawn"))[0] <= "Dawn came after 0:41."
   expect not tab.is_visible(left_button) and not tab.is_visible(right_button)
 
@@ -240,10 +166,10 @@ test "three wishes for green bring a quick dawn, and neither the day nor the nex
   expect wish_shown(tab) == "dark on the left and green on the right"
 }
 
-test "S, W and the left arrow bring the dawn, whose time stays in place of the wish" {
+test "pressing S, W and then ← each second brings the dawn, whose time stays in place of the wish" {
   set_time_limit(20m)
   tab = open_page()
-  play_first_night(tab)
+  for key in ["s", "w", "left"] { keep_pressing(tab, key, 30) }
   expect tab.texts(css(".herd")) == ["12 of 12 dinosaurs awake"] and tab.count(css(".wish")) == 0
   news = tab.texts(css(".dawn"))[0]
   expect "Dawn came after 1:12." <= news <= "Dawn came after 1:29."

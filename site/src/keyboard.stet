@@ -38,7 +38,7 @@ const repeating_actions: List<Action> = [:zoom_in, :zoom_out, :explain]
 var listener = shortcuts.Listener()
 
 // The keys that are down and acting on the field, by their places on the keyboard.
-var held = Map<Text, Key>()
+var keys_down = Map<Text, Key>()
 
 // Which of the `repeating_actions` may repeat now. After a new night begins, each has to be pressed
 // afresh, or a key from the night before would go on acting.
@@ -57,7 +57,7 @@ pub fn hear_key_down(event: KeyEvent) {
 
   match chosen {
     :hold(key) => {
-      @held[place_of(event)] = key
+      @keys_down[place_of(event)] = key
       session.hold_key(key)
     }
     :toggle_wind => session.toggle_wind()
@@ -71,7 +71,7 @@ pub fn hear_key_down(event: KeyEvent) {
 }
 
 pub fn hear_key_up(event: KeyEvent) {
-  if @held.swap_remove(place_of(event)) is some(key) { session.lift_key(key) }
+  if @keys_down.swap_remove(place_of(event)) is some(key) { session.lift_key(key) }
 
   // A Mac doesn't report a key that's lifted while Command is down.
   if event.key == "Meta" {
@@ -86,7 +86,7 @@ fn place_of(event: KeyEvent) -> Text {
 }
 
 pub fn lift_held_keys() {
-  for _, key in replace(edit @held, Map()) { session.lift_key(key) }
+  for _, key in replace(edit @keys_down, Map()) { session.lift_key(key) }
 }
 
 pub fn stop_repeats() { @may_repeat.clear() }

@@ -7,8 +7,8 @@ import ./nest { Nest }
 import ./shells { shells_in }
 import ./skeleton { Skeleton }
 import ./viewer {
-  heading_shown, hurry_to_dawn, keys_through_every_wish, light_shown, look, on_screen, open_page,
-  pass_time, play_spell, window_of, windows, wish_shown, words_and_buttons,
+  heading_shown, hold_until_hatched, hurry_to_dawn, keys_through_every_wish, light_shown, look,
+  on_screen, open_page, pass_time, window_of, windows, wish_shown, words_and_buttons,
 }
 
 with test_tabs
@@ -199,6 +199,7 @@ test "Another night is never where a wish's buttons are, so a double click chang
   }
 }
 
+// The keys that make each egg's wish.
 const nights: List<List<List<Text>>> = [
   [["s"], ["w"], ["left"]],
   [["right"], ["w"], ["left", "w"]],
@@ -208,10 +209,10 @@ const nights: List<List<List<Text>>> = [
 test "nothing is covered by any wish, hatching or dawn in three nights, and then they come round" {
   set_time_limit(30m)
   tab = open_page()
-  for spells in nights {
+  for night in nights {
     expect_tidy_in_every_window(tab)
-    for keys in spells {
-      play_spell(tab, keys.map(key => key[..]), is_hurried: true)
+    for keys in night {
+      hold_until_hatched(tab, keys.map(key => key[..]))
       expect tab.is_visible("An egg has hatched!")
       expect_tidy_in_every_window(tab)
     }

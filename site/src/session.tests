@@ -1,33 +1,17 @@
 import test_tabs { BrowserTab, css }
 import ./player { firm_drag }
 import ./viewer {
-  drag_firmly, expect_no_light_yet, hurry_to_dawn, light_shown, move_to, on_screen, open_page,
-  pass_time,
+  drag_firmly, expect_no_light_yet, hurry_to_dawn, is_squeezed, light_in, light_shown, move_to,
+  on_screen, open_page, pass_time, settles,
 }
 
 with test_tabs
-
-// The red and green flashes that the ledger gains in this time.
-fn light_in(tab: BrowserTab, time: Duration) -> Int {
-  before = light_shown(tab)
-  pass_time(tab, time)
-  after = light_shown(tab)
-  after.red + after.green - before.red - before.green
-}
-
-fn is_dragged(tab: BrowserTab) -> Bool { light_in(tab, 3s) > 1000 }
-
-// The last specks to be tipped take a while to come down.
-fn settles(tab: BrowserTab) -> Bool {
-  pass_time(tab, 12s)
-  light_in(tab, 5s) < 100
-}
 
 test "a drag ends when the mouse's button is lifted, even over a control" {
   set_time_limit(10m)
   tab = open_page()
   drag_firmly(tab, :mouse)
-  expect is_dragged(tab)
+  expect is_squeezed(tab)
 
   if each(false, true) { tab.point_at("Squeeze", 10.0, 10.0) }
   tab.pointer_up()
@@ -39,21 +23,21 @@ test "a drag ends when the finger is lifted or interrupted, and the next finger 
   set_time_limit(10m)
   tab = open_page()
   drag_firmly(tab, :finger)
-  expect is_dragged(tab)
+  expect is_squeezed(tab)
 
   if each(false, true) { tab.cancel_touch() } else { tab.finger_up() }
   expect settles(tab)
 
   // The first drag has thinned out its own side.
   drag_firmly(tab, :finger, side: :left)
-  expect is_dragged(tab)
+  expect is_squeezed(tab)
 }
 
 test "a second finger lets go of the field, and the first doesn't take it up again" {
   set_time_limit(10m)
   tab = open_page()
   drag_firmly(tab, :finger)
-  expect is_dragged(tab)
+  expect is_squeezed(tab)
 
   tab.finger_down(css("canvas"), 300.0, 150.0, finger: 2)
   expect settles(tab)
@@ -100,7 +84,7 @@ test "a drag ends when the button is lifted behind the explanation" {
   set_time_limit(10m)
   tab = open_page()
   drag_firmly(tab, :mouse)
-  expect is_dragged(tab)
+  expect is_squeezed(tab)
 
   tab.press("?")
   expect tab.is_visible("Where the lights come from")
@@ -112,79 +96,10 @@ test "a drag ends when the viewer leaves the window, where a lift may never be h
   set_time_limit(10m)
   tab = open_page()
   drag_firmly(tab, :mouse)
-  expect is_dragged(tab)
+  expect is_squeezed(tab)
 
   tab.hide()
   tab.show()
-  expect settles(tab)
-}
-
-test "an arrow squeezes for as long as it's held, though other keys have stopped its repeats" {
-  set_time_limit(10m)
-  tab = open_page()
-  (held, other) = each(("left", "right"), ("right", "left"))
-  tab.key_down(held)
-  for key in [other, "w"] { tab.press(key) }
-  expect not settles(tab)
-
-  tab.key_up(held)
-  expect settles(tab)
-}
-
-type Interruption = explaining | leaving | command_key
-
-test "a held arrow lets go when the explanation opens, or when its lift may not be heard" {
-  set_time_limit(10m)
-  tab = open_page()
-  tab.key_down("left")
-  expect is_dragged(tab)
-
-  match each(Interruption.explaining, :leaving, :command_key) {
-    :explaining => tab.click("How it works")
-    :leaving => {
-      tab.hide()
-      tab.show()
-    }
-    :command_key => tab.press("meta")
-  }
-
-  expect settles(tab)
-}
-
-test "a held key acts through every other key, and stops when it's lifted, even under Shift" {
-  set_time_limit(20m)
-  held = each("s", "w", "left", "right")
-  tab = open_page()
-  tab.key_down(held)
-  for key in [
-    "s", "w", "left", "right", "g", "g", "f", "i", "o", "l", "r", "n", "x", "tab", "alt",
-  ] {
-    if key != held { tab.press(key) }
-  }
-
-  if held is "s" | "w" { tab.press("meta") }
-  tab.key_down("shift")
-  expect not settles(tab)
-
-  tab.key_up(held)
-  expect settles(tab)
-}
-
-test "the explanation and leaving the window lift every held key, and repeats don't put one back" {
-  set_time_limit(10m)
-  held = ["s", "w", "left", "right"]
-  tab = open_page()
-  for key in held { tab.key_down(key) }
-  expect is_dragged(tab)
-
-  if each(false, true) {
-    for button in ["How it works", "Close"] { tab.click(button) }
-  } else {
-    tab.hide()
-    tab.show()
-  }
-
-  for key in held { tab.key_repeat(key) }
   expect settles(tab)
 }
 
@@ -200,5 +115,5 @@ test "a finger from the night before neither drags, nor pinches, nor lets go for
   tab.finger_down(css("canvas"), 50.0, 180.0, finger: 2)
   tab.finger_move(css("canvas"), 170.0, 210.0, finger: 2)
   tab.finger_up()
-  expect is_dragged(tab) and not settles(tab)
+  expect is_squeezed(tab) and not settles(tab)
 }

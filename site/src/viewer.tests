@@ -44,30 +44,29 @@ pub fn look(tab: BrowserTab) {
   tab.set_gpu_drawing(false)
 }
 
-// For half a minute, holds any arrow among these keys, and presses any other each second.
-pub fn play_spell(tab: BrowserTab, keys: [Str], is_hurried: Bool = false) {
-  heading = heading_shown(tab)
-  arrows = keys.filter(key => key is "left" | "right")
-  for key in arrows { tab.key_down(key) }
-  for _ in 0..30 {
-    for key in keys {
-      if not arrows.has(key) { tab.press(key) }
-    }
-
+// Presses the key and lifts it, once in each second.
+pub fn keep_pressing(tab: BrowserTab, key: Str, seconds: Int) {
+  for _ in 0..seconds {
+    tab.press(key)
     pass_time(tab, 1s)
-    if is_hurried and heading_shown(tab) != heading { break }
+  }
+}
+
+// Holds the keys down until the egg hatches, which has to be within half a minute.
+pub fn hold_until_hatched(tab: BrowserTab, keys: [Str]) {
+  heading = heading_shown(tab)
+  for key in keys { tab.key_down(key) }
+  for _ in 0..30 {
+    pass_time(tab, 1s)
+    if heading_shown(tab) != heading { break }
   }
 
-  for key in arrows { tab.key_up(key) }
+  for key in keys { tab.key_up(key) }
+  expect heading_shown(tab) != heading
 }
 
-pub fn play_first_night(tab: BrowserTab) {
-  for key in ["s", "w", "left"] { play_spell(tab, [key]) }
-}
-
-// Makes each of a night's three skies with these keys, but only until its egg hatches.
-pub fn hurry_to_dawn(tab: BrowserTab, spells: [[Str]] = [["s"], ["w"], ["left"]]) {
-  for keys in spells { play_spell(tab, keys, is_hurried: true) }
+pub fn hurry_to_dawn(tab: BrowserTab) {
+  for key in ["s", "w", "left"] { hold_until_hatched(tab, [key]) }
   expect tab.is_visible("Another night")
 }
 
@@ -163,6 +162,22 @@ pub fn energy_shown(tab: BrowserTab) -> Int { units(tab, "carried") }
 
 pub fn light_shown(tab: BrowserTab) -> Tally {
   Tally { red: units(tab, "red"), green: units(tab, "green"), violet: units(tab, "violet") }
+}
+
+// The red and green flashes that the ledger gains in this time.
+pub fn light_in(tab: BrowserTab, time: Duration) -> Int {
+  before = light_shown(tab)
+  pass_time(tab, time)
+  after = light_shown(tab)
+  after.red + after.green - before.red - before.green
+}
+
+pub fn is_squeezed(tab: BrowserTab) -> Bool { light_in(tab, 3s) > 1000 }
+
+// The last specks to be tipped take a while to come down.
+pub fn settles(tab: BrowserTab) -> Bool {
+  pass_time(tab, 12s)
+  light_in(tab, 5s) < 100
 }
 
 pub const invitation = "Drag the field to light the sky."
