@@ -1,7 +1,34 @@
 @import "stet/look";
 @palette { color: #4fd6a0; gray: cool }
 
-html, body { margin: 0; height: 100%; overflow: hidden; background: #070815; }
+/* The colors that several rules share, each with its see-through forms. */
+:root {
+  --night: #070815;
+  --shade: #07081590;
+  --deep-shade: #070815b0;
+  --deepest-shade: #070815c0;
+
+  --heading: #eafff4;
+  --words: #dbe4ff;
+  --dim-words: #b4c0e0;
+
+  --edge: #8fa4e0;
+  --dim-edge: #8fa4e070;
+  --faint-edge: #8fa4e040;
+
+  --cream: #fff4d6;
+  --faint-cream: #fff4d618;
+  --gold: #ffd58a;
+  --dim-gold: #ffd58a80;
+  --pale-gold: #ffe2a8;
+  --amber: #ffb347;
+
+  --aurora-red: #ff4d6d;
+  --faint-aurora-red: #ff4d6d60;
+  --aurora-green: #4df0a0;
+}
+
+html, body { margin: 0; height: 100%; overflow: hidden; background: var(--night); }
 canvas { position: fixed; inset: 0; width: 100%; height: 100%; touch-action: none; cursor: grab; }
 canvas:active { cursor: grabbing; }
 
@@ -10,10 +37,10 @@ main { --card-width: clamp(11.5rem, 21vw, 16rem); }
 main > header, main > footer, .invitation, .hatched, .wish-card {
   position: fixed;
   padding: 1rem 1.25rem;
-  color: #b4c0e0;
+  color: var(--dim-words);
   font-size: 0.85rem;
   line-height: 1.4;
-  text-shadow: 0 0 4px #070815, 0 0 10px #070815;
+  text-shadow: 0 0 4px var(--night), 0 0 10px var(--night);
   pointer-events: none;
   user-select: none;
 }
@@ -26,9 +53,9 @@ main > footer {
   justify-content: space-between;
   gap: 0.75rem;
 }
-h1, .herd, .wish-card h2 { margin: 0 0 0.3rem; color: #eafff4; font: italic 1.3rem/1.2 Georgia, serif; }
+h1, .herd, .wish-card h2 { margin: 0 0 0.3rem; color: var(--heading); font: italic 1.3rem/1.2 Georgia, serif; }
 .herd { width: fit-content; font-size: 1.1rem; }
-main > header, .ledger { border-radius: 2rem; background: #07081590; box-shadow: 0 0 2rem 1.5rem #07081590; }
+main > header, .ledger { border-radius: 2rem; background: var(--shade); box-shadow: 0 0 2rem 1.5rem var(--shade); }
 
 /* They lie in the air over the forest, and never show together. */
 .invitation, .hatched {
@@ -37,9 +64,9 @@ main > header, .ledger { border-radius: 2rem; background: #07081590; box-shadow:
   margin: 0 auto;
   padding: 0.25em 0.8em;
   border-radius: 2rem;
-  color: #fff4d6;
-  background: #070815b0;
-  box-shadow: 0 0 1rem 0.25rem #070815b0;
+  color: var(--cream);
+  background: var(--deep-shade);
+  box-shadow: 0 0 1rem 0.25rem var(--deep-shade);
   font: italic clamp(1.35rem, 4.2vmin, 2.5rem)/1.2 Georgia, serif;
   text-align: center;
 }
@@ -51,27 +78,27 @@ main > header, .ledger { border-radius: 2rem; background: #07081590; box-shadow:
   box-sizing: border-box;
   width: var(--card-width);
   padding: 0.75em 0.9em;
-  border: 1px solid #8fa4e040;
+  border: 1px solid var(--faint-edge);
   border-radius: 1rem;
-  color: #dbe4ff;
+  color: var(--words);
   background: #0a0e26e0;
   line-height: 1.25;
   text-shadow: none;
 }
 .wish-card h2 { display: flex; align-items: baseline; justify-content: space-between; margin: 0; font-size: 1.35em; }
 .wish-card p { margin: 0; }
-.wish-card small { color: #b4c0e0; font: 0.75rem/1.25 var(--font-sans); }
+.wish-card small { color: var(--dim-words); font: 0.75rem/1.25 var(--font-sans); }
 .look-dark { --look: #c5cff0; }
 .look-red { --look: #ff8095; }
-.look-green { --look: #4df0a0; }
+.look-green { --look: var(--aurora-green); }
 
 .wish { display: contents; }
 .wish svg { width: 100%; height: auto; max-height: 2.75rem; }
-.wish b { color: #fff4d6; }
-.wish .air { fill: #070815; stroke: #8fa4e0; stroke-width: 0.6; }
+.wish b { color: var(--cream); }
+.wish .air { fill: var(--night); stroke: var(--edge); stroke-width: 0.6; }
 .wish .light { fill: none; stroke: var(--look); stroke-width: 2.4; stroke-linecap: round; }
-.wish .look-red .light { stroke: #ff4d6d; stroke-width: 4; }
-.wish .ground { fill: #8fa4e0; }
+.wish .look-red .light { stroke: var(--aurora-red); stroke-width: 4; }
+.wish .ground { fill: var(--edge); }
 
 /* A tap that falls between the buttons doesn't go through to the field. */
 .chooser {
@@ -87,16 +114,16 @@ main > header, .ledger { border-radius: 2rem; background: #07081590; box-shadow:
   width: 3.7rem;
   height: 2.75rem;
   padding: 0;
-  border: 1px solid #ffd58a;
+  border: 1px solid var(--gold);
   border-radius: 0.75rem;
-  color: #ffe2a8;
+  color: var(--pale-gold);
   background: #3a2c18;
   font-size: 0.8rem;
   line-height: 1.2;
 }
 .chooser button:hover { background: #57411f; }
 .chooser small { display: block; color: inherit; }
-.chooser kbd { display: none; padding: 0 0.25em; color: inherit; background: none; border-color: #ffd58a80; }
+.chooser kbd { display: none; padding: 0 0.25em; color: inherit; background: none; border-color: var(--dim-gold); }
 @media (orientation: landscape) and (min-width: 72rem) {
   .chooser button { width: 4.7rem; }
   .chooser kbd { display: inline; }
@@ -104,19 +131,19 @@ main > header, .ledger { border-radius: 2rem; background: #07081590; box-shadow:
 
 /* A half that's as wished has a tick and a solid edge, and any other a cross and a dashed one. */
 .halves { display: grid; grid-template-columns: 1fr 1fr; gap: 0.4em; }
-.halves p { padding: 0.1em 0.5em; border: 1px dashed #8fa4e070; border-radius: 0.5em; }
-.halves .granted { border: 1px solid #fff4d6; background: #fff4d618; }
+.halves p { padding: 0.1em 0.5em; border: 1px dashed var(--dim-edge); border-radius: 0.5em; }
+.halves .granted { border: 1px solid var(--cream); background: var(--faint-cream); }
 .halves small { display: block; white-space: nowrap; }
 .halves b { color: var(--look); }
 .halves svg { float: right; width: 1.2em; height: 1.2em; }
 
 .warmth { display: flex; align-items: center; gap: 0.6em; font: inherit; font-variant-numeric: tabular-nums; }
 .warmth span { flex: none; min-width: 7.6em; }
-.warmth progress { flex: 1; width: 0; height: 0.6em; border-radius: 1em; background: #8fa4e040; }
+.warmth progress { flex: 1; width: 0; height: 0.6em; border-radius: 1em; background: var(--faint-edge); }
 .warmth progress::-webkit-progress-bar { height: 100%; }
-.warmth progress::-webkit-progress-value { height: 100%; background: #ffb347; transition: none; }
-.warmth progress::-moz-progress-bar { background: #ffb347; }
-.hint { min-height: 2.5em; color: #b4c0e0; }
+.warmth progress::-webkit-progress-value { height: 100%; background: var(--amber); transition: none; }
+.warmth progress::-moz-progress-bar { background: var(--amber); }
+.hint { min-height: 2.5em; color: var(--dim-words); }
 
 /* Their dark edge keeps them in sight against the aurora. */
 .marks {
@@ -125,25 +152,25 @@ main > header, .ledger { border-radius: 2rem; background: #07081590; box-shadow:
   width: 100%;
   height: 100%;
   fill: none;
-  stroke: #fff4d6;
+  stroke: var(--cream);
   stroke-width: 2.5;
   stroke-linecap: round;
   stroke-linejoin: round;
   pointer-events: none;
 }
-.marks > * { filter: drop-shadow(0 0 1px #070815) drop-shadow(0 0 2px #070815); }
-.marks .dot { fill: #fff4d6; }
-.marks .ring { fill: #ff4d6d60; }
+.marks > * { filter: drop-shadow(0 0 1px var(--night)) drop-shadow(0 0 2px var(--night)); }
+.marks .dot { fill: var(--cream); }
+.marks .ring { fill: var(--faint-aurora-red); }
 
 /* The news lies where the wish's buttons do, so a double click on Another night can't hit one. */
-.dawn { display: flex; align-items: center; min-height: 2.75rem; color: #ffe2a8; font: italic 1.35em/1.2 Georgia, serif; }
+.dawn { display: flex; align-items: center; min-height: 2.75rem; color: var(--pale-gold); font: italic 1.35em/1.2 Georgia, serif; }
 .again {
   min-height: 2.75rem;
   padding-inline: 0.6em;
   border: 0;
   border-radius: 2rem;
   color: #2a1500;
-  background: #ffd58a;
+  background: var(--gold);
   font-size: 1.05em;
   pointer-events: auto;
 }
@@ -171,8 +198,8 @@ main > header, .ledger { border-radius: 2rem; background: #07081590; box-shadow:
   box-shadow: 0 0 6px var(--dot);
 }
 .carried { --dot: #8fc8ff; }
-.red { --dot: #ff4d6d; }
-.green { --dot: #4df0a0; }
+.red { --dot: var(--aurora-red); }
+.green { --dot: var(--aurora-green); }
 .violet { --dot: #c084ff; }
 
 .controls { display: flex; flex-wrap: wrap; gap: 0.4rem; }
@@ -181,9 +208,9 @@ main > header, .ledger { border-radius: 2rem; background: #07081590; box-shadow:
   min-height: 2.75rem;
   min-width: 2.75rem;
   padding-block: 0;
-  border: 1px solid #8fa4e040;
+  border: 1px solid var(--faint-edge);
   border-radius: 2rem;
-  color: #dbe4ff;
+  color: var(--words);
   background: #0d1230d0;
   line-height: 1.15;
   pointer-events: auto;
@@ -192,7 +219,7 @@ main > header, .ledger { border-radius: 2rem; background: #07081590; box-shadow:
 
 /* A switch that's on is filled with light, which the focus ring can't be taken for. */
 .controls button[aria-pressed="true"] { color: #06180f; background: #a8ffd4; }
-.controls button:focus-visible { outline: 2px dashed #b4c0e0; outline-offset: 1px; }
+.controls button:focus-visible { outline: 2px dashed var(--dim-words); outline-offset: 1px; }
 .controls small { display: block; color: inherit; font-size: 0.75rem; font-weight: 700; }
 
 .shield { position: fixed; width: 5rem; height: 5rem; margin: -2.5rem; border-radius: 50%; touch-action: none; user-select: none; }
@@ -203,7 +230,7 @@ main > header, .ledger { border-radius: 2rem; background: #07081590; box-shadow:
 
 dialog h2:focus { outline: none; }
 
-.no-gpu { position: fixed; inset: 45% 0 auto; text-align: center; color: #eafff4; }
+.no-gpu { position: fixed; inset: 45% 0 auto; text-align: center; color: var(--heading); }
 
 @media (max-width: 40rem), (orientation: portrait) and (max-width: 56rem) {
   main > footer { padding: 0.75rem; font-size: 0.75rem; }
@@ -251,7 +278,7 @@ dialog h2:focus { outline: none; }
   .wish-card { inset: 2.1rem 0.3rem auto; row-gap: 0.2em; padding: 0.3em 0.6em; font-size: 0.75rem; }
   .invitation, .hatched { top: max(10.25rem, 50% - 40vw); padding-block: 0; font-size: 1.15rem; }
   main > footer { gap: 0.25rem; padding: 0.3rem; }
-  .ledger { border-radius: 0.5rem; background: #070815c0; }
+  .ledger { border-radius: 0.5rem; background: var(--deepest-shade); }
   /* Counts of six digits still fit on one line. */
   .ledger ul { column-gap: 0.35rem; }
   .ledger li::before { margin-right: 0.25em; }
@@ -274,7 +301,7 @@ dialog h2:focus { outline: none; }
    row on each side, the ledger and the buttons stack up in the corners. */
 @media (orientation: landscape) and (width < 80rem) {
   main > footer { padding: 0.75rem; }
-  .ledger { max-width: 11rem; box-shadow: 0 0 1rem 0.75rem #07081590; }
+  .ledger { max-width: 11rem; box-shadow: 0 0 1rem 0.75rem var(--shade); }
   .ledger ul { flex-direction: column; }
   .herd { font-size: 1rem; }
   .controls { display: grid; grid-template-columns: auto auto; }
