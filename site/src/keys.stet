@@ -3,8 +3,8 @@ import ./side { Side }
 
 pub type Key = s | w | arrow(Side)
 
-// How many steps a single press lasts, at 60 to a second. S and the arrows squeeze for at least
-// this long. W shakes the field once as it goes down, and again only if it's held for longer.
+// How many steps a single press lasts. S squeezes for at least 2.2 seconds, and an arrow for two
+// seconds and a step. W shakes the field once, and goes on only if it's held for half a second.
 table steps_of_press(key: Key) -> Int {
   :s        => 132
   :w        => 30
