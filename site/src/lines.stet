@@ -53,13 +53,14 @@ pub fn progress(speck: Speck) -> F32 {
 
 // The line goes straight up through the air, arches over the equator, and comes straight down.
 pub fn place(line: Line, along: F32) -> Polar {
-  (north, south) = (bearing_on_cap(:north, across(line)), bearing_on_cap(:south, across(line)))
-  height = min(along, 1 - along) * 2 * half_length(line)
+  (across_cap, to_equator) = (across(line), half_length(line))
+  (north, south) = (bearing_on_cap(:north, across_cap), bearing_on_cap(:south, across_cap))
+  height = min(along, 1 - along) * 2 * to_equator
   if height <= F32(air.top) {
     return globe.in_air(if along < 0.5 { north } else { south }, height)
   }
 
-  angle = (along * 2 * half_length(line) / F32(air.top) - 1) / rise(line)
+  angle = (along * 2 * to_equator / F32(air.top) - 1) / rise(line)
   bearing = mix(north, south, 0.5 - 0.5 * cos(angle))
   depth = globe.air_depth(bearing)
 
